@@ -1,0 +1,122 @@
+// One phrase, played by the cart and echoed by the runner. Times are in milliseconds on the music's
+// clock, and a tap's time is the point in the music that the player was hearing when they made it.
+import ./lead { Gap, Verdict }
+import ./pace { Pace, beat_ticks, phrase_ticks }
+import ./route { Foot, Hit, Phrase, last_tick }
+
+// A step this close to its time scores extra.
+const sweet_ms = 45
+
+// What has become of a step. `off_ms` is negative for one that was early.
+pub type Mark = owed | landed(off_ms: Int) | wrong_foot
+
+// What came of a tap. One outside the runner's turn is free, so they can jog on the spot.
+pub type Footfall = landed(hit: Hit, off_ms: Int) | wrong_foot | stray | free
+
+pub type Round {
+  pub readonly phrase: Phrase,
+  pub readonly pace: Pace,
+  pub readonly gap: Gap,
+  pub readonly starts: Int,
+  pub readonly marks: List<Mark>,
+  pub readonly strays: Int,
+}
+  claim @marks.size == @phrase.hits.size and @strays >= 0
+
+pub fn Round.new(take phrase: Phrase, pace: Pace, gap: Gap, starts: Int) -> Round {
+  marks = List.filled(phrase.hits.size, Mark.owed)
+  Round { phrase, pace, gap, starts, marks, strays: 0 }
+}
+
+pub fn Round.gap_ms(self) -> Int { @pace.ms(@gap.beats * beat_ticks) }
+
+// When the cart strikes a hit, and when the runner is due on the same spot.
+pub fn Round.sounded(self, hit: Hit) -> Int { @starts + @pace.ms(hit.tick) }
+pub fn Round.due(self, hit: Hit) -> Int { @sounded(hit) + @gap_ms() }
+
+// The runner's two bars. The verdict comes a beat and a half before their end.
+pub fn Round.echo_starts(self) -> Int { @starts + @gap_ms() }
+pub fn Round.judged(self) -> Int { @echo_starts() + @pace.ms(last_tick + 1) }
+pub fn Round.ends(self) -> Int { @echo_starts() + @pace.ms(phrase_ticks) }
+
+pub fn Round.is_runners_turn(self, time: Int) -> Bool {
+  @echo_starts() - @pace.tick_ms <= time < @judged()
+}
+
+pub fn Round.is_in_time(self, hit: Hit, time: Int) -> Bool {
+  // Even the earliest tap that counts comes after the cart was heard on that spot, and even the
+  // latest comes before the verdict.
+  claim if result { @sounded(hit) < time < @judged() }
+
+  (time - @due(hit)).abs() <= @pace.window_ms
+}
+
+pub fn Round.tap(edit self, foot: Foot, time: Int) -> Footfall {
+  claim identical(self, Round { ..old self, marks: @marks, strays: @strays })
+
+  // A tap settles only a step that it's in time for, and no step is settled twice.
+  claim every i in 0..@marks.size {
+    @marks[i] == old @marks[i] or (old @marks[i] == :owed and @is_in_time(@phrase.hits[i], time))
+  }
+
+  // A tap that's in time for an owed step is never thrown away.
+  claim (result is :stray | :free) == every i in 0..@marks.size {
+    old @marks[i] != :owed or not @is_in_time(@phrase.hits[i], time)
+  }
+
+  index = @step_owed_at(time) else {
+    if not @is_runners_turn(time) { return :free }
+    @strays += 1
+    return :stray
+  }
+
+  hit = @phrase.hits[index]
+  if @pace.feet_matter and foot != hit.foot {
+    @marks[index] = :wrong_foot
+    return :wrong_foot
+  }
+
+  off_ms = time - @due(hit)
+  @marks[index] = :landed(off_ms)
+  :landed(hit, off_ms)
+}
+
+fn Round.step_owed_at(self, time: Int) -> Int? {
+  for index, hit in @phrase.hits {
+    if @marks[index] == :owed and @is_in_time(hit, time) { return index }
+  }
+
+  none
+}
+
+pub fn is_sweet(off_ms: Int) -> Bool { off_ms.abs() <= sweet_ms }
+
+pub fn Round.landed(self) -> Int { @marks.count(mark => mark is :landed(_)) }
+
+// A badly timed tap is both a stray and a miss, but it's only one slip.
+pub fn Round.slips(self) -> Int {
+  missed = @marks.count(mark => mark == :owed)
+  @marks.size - @landed() + max(0, @strays - missed)
+}
+
+pub fn Round.verdict(self) -> Verdict {
+  // A faithful echo is always rewarded, and standing still or drumming on the keys never is.
+  claim if @landed() == @marks.size and @strays == 0 { result == :strong }
+  claim if @landed() == 0 or @strays >= 3 { result == :stumble }
+
+  slips = @slips()
+  if slips <= 1 { :strong } else if slips == 2 { :ragged } else { :stumble }
+}
+
+// Steps are worth more the closer they follow the cart.
+table step_points(gap: Gap) -> Int {
+  :three_bars => 5
+  :two_bars   => 10
+  :one_bar    => 20
+  :one_beat   => 40
+}
+
+pub fn Round.points(self) -> Int {
+  sweet = @marks.count(mark => mark is :landed(off_ms) and is_sweet(off_ms))
+  (@landed() + sweet) * step_points(@gap)
+}
