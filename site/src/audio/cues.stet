@@ -1,0 +1,48 @@
+// What's sounded between phrases. It says how the last one went and how far ahead the cart is now,
+// so that nobody needs the screen or the spoken guide.
+import ../rules/lead { Cue, Gap }
+import ../rules/pace { Pace }
+import ../rules/route { Key }
+import ./note { Note }
+import ./voices { Voice }
+
+// A tune rises for good news, and falls for bad. Its numbers are degrees of the scale.
+table tune(cue: Cue) -> (Voice, List<Int>) {
+  :set_off  => (:flute, [5, 8, 5, 8])
+  :gaining  => (:cups, [10, 13, 15])
+  :holding  => (:cups, [10])
+  :closer   => (:flute, [7, 8, 9, 10])
+  :further  => (:flute, [6, 4, 3, 1])
+  :trailing => (:flute, [1, 0])
+  :caught   => (:flute, [5, 6, 7, 8, 9, 10, 11, 12, 13, 15])
+  :escaped  => (:flute, [13, 11, 9, 8, 6, 4, 3, 1])
+}
+
+pub fn signal(cue: Cue, key: Key, pace: Pace, at: Int) -> List<Note> {
+  claim result.size > 0 and result[0].at == at and result[0].volume >= 40
+
+  (voice, degrees) = tune(cue)
+  List.filled_by(degrees.size, i => Note {
+    at: at + pace.ms(i) / 2,
+    voice,
+    pitch: key.pitch(degrees[i]),
+    volume: 40,
+    held_ms: if i + 1 < degrees.size { some(pace.tick_ms / 2) } else { none },
+  })
+}
+
+// A bicycle bell follows the signal, and rings once for each bar of the gap. For a single beat it
+// gives one quick, high flutter.
+pub fn bell(gap: Gap, key: Key, pace: Pace, cued: Int) -> List<Note> {
+  ring = Note { at: cued + pace.ms(2), voice: :bell, pitch: key.pitch(10), volume: 32 }
+  if gap == :one_beat {
+    return List.filled_by(3, i => Note {
+      ..ring,
+      at: ring.at + 55 * i,
+      pitch: key.pitch(13),
+      volume: 18,
+    })
+  }
+
+  List.filled_by(gap.beats / 4, i => Note { ..ring, at: ring.at + pace.ms(i) })
+}

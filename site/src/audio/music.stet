@@ -1,0 +1,55 @@
+// Turns a chase into notes. A round's music is sent to the speaker whole, as soon as the round is
+// lined up, so a page that stalls afterward can't drop any of it.
+import ../rules/chase { Chase }
+import ../rules/lead { Gap }
+import ../rules/pace { beat_ticks }
+import ../rules/round { Round }
+import ./band
+import ./cues
+import ./finale
+import ./note { Note, cart_strike, voice_of }
+
+// Everything from the chase's latest cue up to its next.
+pub fn from_cue(chase: Chase) -> List<Note> {
+  // Each step that's owed is first sounded by the cart: loudly, on its own note and its own side,
+  // after the cue and exactly one gap before it's due.
+  claim chase.is_over() or every hit in chase.round.phrase.hits {
+    any note in result {
+      note.voice == voice_of(hit.surface)
+        and note.pitch == hit.pitch
+        and note.volume >= 70
+        and (note.pan < 0) == (hit.foot == :left)
+        and chase.cued < note.at
+        and note.at + chase.round.gap_ms() == chase.round.due(hit)
+    }
+  }
+
+  (key, pace) = (chase.route.key, chase.route.pace)
+  signal = cues.signal(chase.cue, key, pace, chase.cued)
+  match chase.cue {
+    :caught => signal + finale.unison(chase)
+    :escaped => signal + finale.splash(chase)
+    else => cart(chase.round)
+      + signal
+      + cues.bell(chase.round.gap, key, pace, chase.cued)
+      + whistle(chase.round)
+      + band.accompany(chase.round, key, chase.cued)
+  }
+}
+
+table cart_volume(gap: Gap) -> Int {
+  :three_bars => 70
+  :two_bars   => 80
+  :one_bar    => 90
+  :one_beat   => 100
+}
+
+fn cart(round: Round) -> List<Note> {
+  round.phrase.hits.map(hit => cart_strike(hit, round.sounded(hit), cart_volume(round.gap)))
+}
+
+// A whistle brings the runner in, a beat ahead. At a beat's distance the cart does that itself.
+fn whistle(round: Round) -> List<Note> {
+  if round.gap == :one_beat { return [] }
+  [Note { at: round.echo_starts() - round.pace.ms(beat_ticks), voice: :whistle, volume: 22 }]
+}
