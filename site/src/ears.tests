@@ -1,0 +1,81 @@
+// A speaker that tests can listen to, and a player who knows nothing but what it has played.
+import test_tabs { BrowserTab, open_tab, wait }
+import ./audio/note { Note }
+import ./audio/speaker { Speaker }
+import ./rules/hearing { Clocks }
+
+// The music's clock differs from the page's, so that code which mixes them up fails.
+const music_ahead_ms = 5000
+
+pub type FakeSpeaker { latency: Int, opened: Moment }
+
+pub fn FakeSpeaker.new(latency: Int = 0) -> FakeSpeaker {
+  FakeSpeaker { latency, opened: Clock.now() }
+}
+
+pub FakeSpeaker is Speaker {
+  fn wake(self) {}
+  fn play(self, _notes: [Note]) {}
+  fn hush(self) {}
+  fn say(self, _words: Str) {}
+
+  fn clocks(self) -> Clocks? {
+    page_time = (Clock.now() - @opened).ms()
+    Clocks { sent: page_time + music_ahead_ms, latency: @latency, page_time }
+  }
+}
+
+pub fn open_game(address: Str = "/?route=7") -> BrowserTab {
+  tab = open_tab(address)
+  tab.set_frame_rate(4)
+  tab
+}
+
+pub fn music_time() -> Int {
+  Speaker.clocks()?.sent else panic("the speaker has no clock")
+}
+
+pub fn wait_until(time: Int) { wait(Duration.from_ms(max(0, time - music_time()))) }
+
+// The fake's clock moves only when a wait ends, so the page needs one more frame to see that time.
+pub fn listen_until(time: Int) {
+  wait_until(time)
+  wait(250ms)
+}
+
+pub fn last_said() -> Text { Speaker.say.calls.last()?.args.words else "" }
+pub fn last_played() -> List<Note> { Speaker.play.calls.last()?.args.notes else [] }
+
+// The latest stretch of music, as opposed to a footstep.
+pub fn last_music() -> List<Note> {
+  Speaker.play.calls.last_where(call => call.args.notes.size > 2)?.args.notes else []
+}
+
+pub fn cart_strikes() -> List<Note> {
+  last_music().filter(note => note.voice is :stones | :steps | :planks | :coconuts)
+}
+
+// The shaker gives the tempo, and the bell gives the gap.
+fn gap_by_ear() -> Int {
+  music = last_music()
+  pulse = music.filter(note => note.voice == :shaker)
+  beat = 2 * (pulse[1].at - pulse[0].at)
+  rings = music.filter(note => note.voice == :bell)
+  is_flutter = rings.size > 1 and rings[1].at - rings[0].at < 100
+  if is_flutter { beat } else { 4 * beat * rings.size }
+}
+
+// Echoes the cart's latest phrase, apart from its last `misses` steps, and waits for the verdict.
+// Each tap comes `lag` milliseconds later than the music was sent.
+pub fn echo(tab: BrowserTab, misses: Int = 0, lag: Int = 0, left: Str = "f", right: Str = "j") {
+  strikes = cart_strikes()
+  gap = gap_by_ear()
+  for i, strike in strikes {
+    wait_until(strike.at + gap + lag)
+    if i < strikes.size - misses {
+      tab.press(if strike.pan < 0 { left } else { right })
+    }
+  }
+
+  listen_until(music_time() + 500)
+}
