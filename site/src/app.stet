@@ -1,6 +1,7 @@
 import ./audio/speaker { Speaker }
 import ./audio/web_speaker { WebSpeaker }
 import ./game
+import ./scene/scene { Scene }
 
 with Speaker = WebSpeaker {}
 
@@ -11,7 +12,7 @@ view Page() {
       if event.code == "KeyJ" { game.step(:right, event.time_stamp) }
     }
   >
-    <h1>"Catch the Coconut Cart"</h1>
+    <div class="stage {game.shot.district.name}"><Scene chase={game.chase} shot={game.shot}/></div>
     if game.stage == :menu { <button on.click={game.start()}>"Run after it"</button> }
     <p role="status">{game.announcement}</p>
   </main>

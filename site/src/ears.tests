@@ -37,10 +37,17 @@ pub fn music_time() -> Int {
 
 pub fn wait_until(time: Int) { wait(Duration.from_ms(max(0, time - music_time()))) }
 
-// The fake's clock moves only when a wait ends, so the page needs one more frame to see that time.
+// The fake's clock can lag during a wait, so the page needs one more frame to see the new time.
 pub fn listen_until(time: Int) {
   wait_until(time)
   wait(250ms)
+}
+
+// The music's time at the page's latest frame.
+pub fn last_drawn() -> Int {
+  call = Speaker.clocks.calls.last() else panic("the page hasn't read the clock")
+  some(some(clocks)) = call.result else panic("the speaker has no clock")
+  clocks.sent
 }
 
 pub fn last_said() -> Text { Speaker.say.calls.last()?.args.words else "" }

@@ -4,6 +4,7 @@ import ./audio/note
 import ./audio/speaker { Speaker }
 import ./rules/chase { Chase }
 import ./rules/route { Foot }
+import ./scene/camera { Camera }
 import ./words
 
 pub type Stage = menu | running
@@ -11,8 +12,8 @@ pub type Stage = menu | running
 pub var stage = Stage.menu
 pub var chase = Chase(route.compose(7, :run), 0)
 
-// The point in the music that the player is hearing. The picture follows this too.
-pub var heard = 0
+// The picture follows the music that's being heard, and not what's being sent.
+pub var shot = Camera {}
 pub var announcement = ""
 
 fn announce(words: Str) {
@@ -24,6 +25,7 @@ pub fn start() {
   Speaker.wake()
   clocks = Speaker.clocks() else return
   @chase = Chase(route.compose(7, :run), clocks.earliest())
+  @shot = Camera { time: clocks.heard_at(clocks.page_time, 0) }
   @stage = :running
   sound_cue()
 }
@@ -46,7 +48,8 @@ task follow_music {
   loop {
     _ = await Window.next_frame()
     clocks = Speaker.clocks() else continue
-    @heard = clocks.heard_at(clocks.page_time, 0)
-    if @chase.advance(@heard, clocks.earliest()) { sound_cue() }
+    heard = clocks.heard_at(clocks.page_time, 0)
+    if @chase.advance(heard, clocks.earliest()) { sound_cue() }
+    @shot.follow(@chase, heard)
   }
 }

@@ -7,32 +7,41 @@ import ./note { Note, cart_strike }
 // When the unison starts, or the cart hits the water. The cue has the bar before it.
 pub fn starts(chase: Chase) -> Int { chase.cued + chase.route.pace.ms(bar_ticks) }
 
-// When the last note has had time to ring.
-pub fn ends(chase: Chase) -> Int {
+pub fn last_note(chase: Chase) -> Int {
   phrases = if chase.cue == :caught { 2 } else { 0 }
-  starts(chase) + chase.route.pace.ms(phrases * phrase_ticks) + 2500
+  starts(chase) + chase.route.pace.ms(phrases * phrase_ticks)
 }
 
-// After a drum roll, the gap is nothing at all. Every part plays the last phrase together, twice,
-// and they come down on the tonic.
-pub fn unison(chase: Chase) -> List<Note> {
-  pace = chase.route.pace
-  var notes = List.filled_by(2 * bar_ticks - 2, i => {
-    Note { at: chase.cued + pace.ms(i) / 2, voice: :hand_drum, volume: 12 + 4 * i }
-  })
+// The last note has rung out by this time.
+pub fn ends(chase: Chase) -> Int { last_note(chase) + 2500 }
 
+// The unison's tune, with its times. It's the last phrase twice over, and then the tonic.
+pub fn unison_hits(chase: Chase) -> List<(Int, Hit)> {
+  var hits = List<(Int, Hit)>()
   for pass in 0..2 {
     for hit in chase.round.phrase.hits {
-      at = starts(chase) + pace.ms(pass * phrase_ticks + hit.tick)
-      notes.append(everyone(hit, at, held_ms: pace.tick_ms))
+      hits.push((starts(chase) + chase.route.pace.ms(pass * phrase_ticks + hit.tick), hit))
     }
   }
 
   home = Hit { tick: 0, foot: :left, surface: :coconuts, pitch: chase.route.key.tonic }
-  notes + everyone(home, starts(chase) + pace.ms(2 * phrase_ticks))
+  hits + [(last_note(chase), home)]
 }
 
-fn everyone(hit: Hit, at: Int, held_ms: Int? = none) -> List<Note> {
+// After a drum roll, the gap is nothing at all, and every part plays the one tune.
+pub fn unison(chase: Chase) -> List<Note> {
+  roll = List.filled_by(2 * bar_ticks - 2, i => {
+    Note { at: chase.cued + chase.route.pace.ms(i) / 2, voice: :hand_drum, volume: 12 + 4 * i }
+  })
+
+  tune = unison_hits(chase).flat_map(((at, hit)) => {
+    everyone(hit, at, if at < last_note(chase) { some(chase.route.pace.tick_ms) } else { none })
+  })
+
+  roll + tune
+}
+
+fn everyone(hit: Hit, at: Int, held_ms: Int?) -> List<Note> {
   pitch = hit.pitch
   [
     cart_strike(hit, at, 70),
