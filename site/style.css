@@ -2,3 +2,121 @@
 @import "./scene.css";
 
 @palette { color: #f3b62b }
+
+:root {
+  --night: #191428;
+  --panel: #272040;
+  --cream: #fff8e8;
+  --faded: #c3b9d6;
+  --gold: #f3b62b;
+  --red: #b92a2a;
+  --font-heading: "Rockwell", "Roboto Slab", Georgia, "DejaVu Serif", serif;
+}
+
+:root, body { background: var(--night) }
+
+.game {
+  display: grid;
+  grid-template: minmax(19rem, 1fr) auto auto / minmax(0, 1fr);
+  gap: 0.75rem;
+  min-height: min(100dvh, 62rem);
+  max-width: 92rem;
+  margin: auto;
+  padding: 1rem 1rem 0.5rem;
+  background: none;
+  color: var(--cream);
+  outline: none;
+
+  & > footer { display: flex; flex-wrap: wrap; justify-content: center; gap: 0.25rem 0.75rem }
+}
+
+/* The picture is framed like a kanga, the printed cloth that has a saying along its hem. */
+.kanga {
+  display: grid;
+  grid-template: 1fr auto / minmax(0, 1fr);
+  padding: 16px;
+  border-radius: 6px;
+  background:
+    radial-gradient(circle, var(--gold) 2.5px, var(--night) 3px 4.5px, transparent 5px) 0 0 / 16px 16px round,
+    var(--red);
+}
+
+.caption {
+  margin: 0;
+  padding: 0.45rem 1rem;
+  background: var(--cream);
+  color: var(--night);
+  font: 700 1.15rem / 1.3 var(--font-heading);
+  text-align: center;
+}
+
+.title {
+  position: absolute;
+  inset: 4% 1rem auto;
+  color: var(--night);
+  text-align: center;
+
+  & h1, & h2 { color: inherit; font: 800 clamp(1.7rem, min(5vw, 8vh), 4.2rem) / 1.1 var(--font-heading) }
+  & p { max-width: none; color: inherit; font-size: clamp(0.9rem, 1.5vw, 1.2rem); font-weight: 600 }
+}
+
+.stage.unlit {
+  display: grid;
+  place-items: center;
+  background: #07050d;
+
+  & .title { color: var(--faded) }
+}
+
+.darkness { margin-top: 5rem; padding: 1rem; color: #8d84a3; text-align: center }
+
+.deck { display: grid; grid-template-columns: minmax(0, 1fr); min-height: 7.25rem }
+
+button.primary { background: var(--gold); color: var(--night); font-weight: 700 }
+button kbd { border-color: currentColor; background: none; color: inherit; opacity: 0.85 }
+
+.menu { display: grid; grid-template-columns: 1fr 20rem; gap: 1.5rem }
+
+.paces {
+  display: grid;
+  grid-template-columns: repeat(3, 1fr);
+  gap: 0.6rem;
+
+  & button {
+    display: grid;
+    align-content: center;
+    justify-content: start;
+    gap: 0.15rem;
+    padding: 0.6rem 1rem;
+    border: 2px solid transparent;
+    border-radius: 10px;
+    background: var(--panel);
+    color: var(--faded);
+    text-align: start;
+  }
+
+  & [aria-pressed="true"] { border-color: var(--gold) }
+  & strong { color: var(--cream); font: 700 1.25rem var(--font-heading) }
+}
+
+.setting-off {
+  display: grid;
+  grid-template: 1fr auto / 1fr auto;
+  gap: 0.6rem;
+
+  & .primary { grid-column: 1 / -1; height: auto; min-height: 3.25rem; font-size: 1.3rem }
+  & label { display: flex; align-items: center; gap: 0.5rem }
+  & input { width: 100%; min-width: 0 }
+}
+
+@media (pointer: coarse) {
+  button kbd.shortcut { display: none }
+}
+
+@media (max-width: 46rem) {
+  .game { grid-template-rows: minmax(21rem, 1fr) auto auto; padding: 0.5rem }
+  .caption { display: grid; place-items: center; min-height: 3.4rem; font-size: 0.95rem }
+  .menu { grid-template-columns: 1fr; gap: 0.75rem }
+  .paces { grid-template-columns: 1fr; gap: 0.4rem }
+  .paces button { padding-block: 0.3rem }
+}

@@ -4,7 +4,8 @@ import ./ears { cart_strikes, listen_until, wait_until, FakeSpeaker, echo, last_
 test "the cart can be caught by ear alone" with test_tabs, Speaker = FakeSpeaker() {
   set_time_limit(120s)
   tab = open_game()
-  tab.click("Run after it")
+  tab.press("p")
+  tab.press("space")
   var said = List<Text>()
   for _ in 0..14 {
     echo(tab)
@@ -19,7 +20,8 @@ test "the cart can be caught by ear alone" with test_tabs, Speaker = FakeSpeaker
 test "steps are judged by when a slow speaker is heard"
     with test_tabs, Speaker = FakeSpeaker(latency: 140) {
   tab = open_game()
-  tab.click("Run after it")
+  tab.press("p")
+  tab.press("space")
   echo(tab, lag: 140)
   expect last_said() == "Gaining."
   echo(tab, lag: -10)
@@ -29,7 +31,8 @@ test "steps are judged by when a slow speaker is heard"
 test "a step appears under the cart as it sounds, and slides to the runner"
     with test_tabs, Speaker = FakeSpeaker() {
   tab = open_game()
-  tab.click("Run after it")
+  tab.press("p")
+  tab.press("space")
   sounded = cart_strikes()[0].at
   listen_until(sounded - 260)
   expect tab.count(css(".step")) == 0

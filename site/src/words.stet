@@ -1,6 +1,9 @@
 // What the guide says. Between phrases it has about two seconds, so those lines are short.
 import ./rules/chase { Chase }
 
+pub const welcome =
+  "Catch the Coconut Cart. F is your left foot, and J is your right. " + "Press Space to run."
+
 pub fn for_cue(chase: Chase) -> Text {
   gap = chase.lead.gap.words
   was_strong = chase.done.last()?.verdict() == :strong

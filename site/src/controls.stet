@@ -1,0 +1,77 @@
+// Everything has a key and answers aloud, so that the whole game can be played without looking.
+import widgets/shortcuts
+import ./game
+import ./guide
+import ./rules/pace { Pace }
+import ./rules/route { Foot }
+import ./settings
+import ./words
+
+pub table Command | label: Str     | keys: Str {
+  start           | "Run after it" | "space"
+  next_pace       | "Change pace"  | "p"
+  new_route       | "New route"    | "n"
+  voice           | "Spoken guide" | "v"
+  lights_out      | "Lights out"   | "l"
+}
+
+pub table offered(stage: game.Stage) -> List<Command> {
+  :menu    => [:start, :next_pace, :new_route, :voice, :lights_out]
+  :running => []
+}
+
+pub fn shortcut(command: Command) -> shortcuts.Command<Command> {
+  shortcuts.Command { id: command, label: command.label, keys: command.keys }
+}
+
+var listener = shortcuts.Listener()
+var has_been_welcomed = false
+
+pub fn run(command: Command) {
+  @has_been_welcomed = true
+  match command {
+    :start => game.start()
+    :next_pace => choose_pace(Pace.all[(Int(settings.pace) + 1) % Pace.all.size])
+    :new_route => {
+      settings.choose_route((settings.seed + Random.below(9998)) % 9999 + 1)
+      guide.announce("Route {settings.seed}.")
+    }
+    :voice => {
+      if settings.has_voice { guide.announce("Spoken guide off.") }
+      settings.toggle_voice()
+      if settings.has_voice { guide.announce("Spoken guide on.") }
+    }
+    :lights_out => {
+      settings.toggle_dark()
+      guide.announce(if settings.is_dark { "Lights out." } else { "Lights on." })
+    }
+  }
+}
+
+pub fn choose_pace(pace: Pace) {
+  settings.choose_pace(pace)
+  guide.announce("{pace.title}. {pace.meaning}")
+}
+
+// Feet go by where the keys are, since F and J have bumps to find them by on any layout.
+table foot_for(code: Str) -> Foot? {
+  "KeyF" or "ArrowLeft"  => :left
+  "KeyJ" or "ArrowRight" => :right
+  else                   => none
+}
+
+pub fn press(event: KeyEvent) {
+  is_plain = not (event.in_text_field or event.ctrl or event.alt or event.meta)
+  if is_plain and foot_for(event.code) is some(foot) {
+    event.prevent_default()
+    if not event.repeat { game.step(foot, event.time_stamp) }
+  } else if @listener.press(event, offered(game.stage).map(shortcut)) is some(command) {
+    if not event.repeat { run(command) }
+  }
+
+  // A page may not speak until it has been touched, so the first stray key gets the introduction.
+  if is_plain and not @has_been_welcomed {
+    @has_been_welcomed = true
+    guide.speak(words.welcome)
+  }
+}

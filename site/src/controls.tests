@@ -1,0 +1,70 @@
+import test_tabs { css, role }
+import ./audio/speaker { Speaker }
+import ./ears { FakeSpeaker, cart_strikes, last_played, last_said, open_game }
+
+with test_tabs, Speaker = FakeSpeaker()
+
+test "the first key introduces the game aloud, and each foot plays its own note" {
+  tab = open_game()
+  tab.press("f")
+  expect last_said().starts_with("Catch the Coconut Cart. F is your left foot")
+  low = last_played()[0]
+  tab.press("right")
+  high = last_played()[0]
+  expect low.pan < 0 < high.pan and low.pitch < high.pitch
+  expect Speaker.say.calls.size == 1
+}
+
+test "a held key is one step, and the browser keeps its own shortcuts" {
+  tab = open_game()
+  tab.key_down("f")
+  tab.key_repeat("f")
+  tab.key_up("f")
+  tab.press("ctrl+f")
+  expect Speaker.play.calls.size == 1
+}
+
+test "the pace is chosen by ear, and is remembered" {
+  tab = open_game()
+  tab.press("p")
+  expect last_said() == "Haraka. Quick. Low is left, high is right."
+  tab.reload()
+  expect tab.texts(css(".paces [aria-pressed=true] strong")) == ["Haraka"]
+}
+
+test "the chosen route and pace are the ones that are played" {
+  tab = open_game()
+  tab.type("Route", "42")
+  tab.click("Mbio")
+  expect tab.address() == "/?route=42"
+  tab.press("space")
+  strikes = cart_strikes()
+  expected = route.compose(42, :sprint).phrases[0].hits.map(hit => (hit.tick * 240, hit.pitch))
+  expect strikes.map(note => (note.at - strikes[0].at, note.pitch)) == expected
+}
+
+test "a route that doesn't exist is never chosen" {
+  tab = open_game(each("/", "/?route=0", "/?route=10000", "/?route=fish"))
+  expect tab.value("Route") == "1"
+  tab.press("n")
+  chosen = tab.value("Route")
+  expect chosen != "1" and last_said() == "Route {chosen}."
+  tab.type("Route", "0")
+  tab.click("Haraka")
+  expect tab.address() == "/?route={chosen}"
+}
+
+test "with the spoken guide off, its words are still captioned" {
+  tab = open_game()
+  tab.press("v")
+  tab.press("space")
+  expect last_said() == "Spoken guide off."
+  expect tab.texts(role(:status)) == ["Listen, then echo. Moi Avenue."]
+}
+
+test "lights out takes the picture away" {
+  tab = open_game()
+  expect tab.count(css(".scene")) == 1
+  tab.press("l")
+  expect tab.count(css(".scene")) == 0
+}

@@ -1,0 +1,40 @@
+// The first screen, where the pace and the route are chosen.
+import ../controls
+import ../rules/pace { Pace }
+import ../settings
+import ./button { CommandButton }
+
+pub view Title() {
+  <hgroup class="title">
+    <h1>"Catch the Coconut Cart"</h1>
+    <p>
+      "It's loose in Mombasa, and you can hear all that it hits. Tap each rhythm back to gain on it."
+    </p>
+  </hgroup>
+}
+
+pub view Menu() {
+  <section class="menu" aria-label="Choose a run">
+    <div class="paces" role="group" aria-label="Pace">
+      for pace in Pace.all {
+        <button
+          class="plain"
+          aria-label={pace.title}
+          aria-pressed={pace == settings.pace}
+          on.click={controls.choose_pace(pace)}
+        >
+          <strong>{pace.title}</strong>
+          <span>{pace.meaning}</span>
+        </button>
+      }
+    </div>
+    <div class="setting-off">
+      <CommandButton command={:start} class="primary"/>
+      <label>
+        "Route"
+        <input inputmode="numeric" value={settings.seed} on.change={settings.choose_route(value)}/>
+      </label>
+      <CommandButton command={:new_route}/>
+    </div>
+  </section>
+}

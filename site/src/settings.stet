@@ -1,0 +1,23 @@
+// What the player has chosen. The route is kept in the address, so that a link shares it.
+import json { Json }
+import router
+import storage
+import ./rules/pace { Pace }
+import ./rules/route { Seed }
+
+data Saved { pace: Pace = :jog, has_voice: Bool = true, is_dark: Bool = false }
+Saved is Json
+
+live saved = storage.slot("settings", Saved {})
+
+pub live pace = @saved.value.pace
+pub live has_voice = @saved.value.has_voice
+pub live is_dark = @saved.value.is_dark
+pub live seed: Seed = seed_in(router.query("route")) else 1
+
+fn seed_in(text: Text?) -> Seed? { Seed.of(try text?.to_int()) }
+
+pub fn choose_route(chosen: Seed) { router.replace("?route={chosen}") }
+pub fn choose_pace(chosen: Pace) { @saved.change(it => it.pace = chosen) }
+pub fn toggle_voice() { @saved.change(it => it.has_voice = not it.has_voice) }
+pub fn toggle_dark() { @saved.change(it => it.is_dark = not it.is_dark) }
