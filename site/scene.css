@@ -38,3 +38,6 @@
   &.landed path { fill: #fff8e8 }
   &.slipped path { fill: #ff7a66 }
 }
+
+.fruit { stroke-width: 12; stroke-linecap: round; stroke-dasharray: 0 12 }
+.water { fill: #287a94 }

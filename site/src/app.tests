@@ -51,3 +51,14 @@ test "a step appears under the cart as it sounds, and slides to the runner"
   letters = cart_strikes()[1..].map(it => if it.pan < 0 { "F" } else { "J" })
   expect tab.texts(css(".step")).join("") == "✓{letters.join("")}"
 }
+
+test "the scenery changes at the corner" with test_tabs, Speaker = FakeSpeaker() {
+  tab = open_game()
+  tab.press("space")
+  for _ in 0..2 { echo(tab) }
+  listen_until(cart_strikes()[0].at)
+  expect tab.is_visible(css(".stage.tusks"))
+  echo(tab)
+  listen_until(cart_strikes()[0].at)
+  expect tab.is_visible(css(".stage.market"))
+}

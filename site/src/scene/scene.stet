@@ -3,6 +3,7 @@ import ../audio/finale
 import ../rules/chase { Chase }
 import ../rules/round { Mark }
 import ../rules/route { Hit, Surface }
+import ./backdrop { Backdrop }
 import ./camera { Camera, ground_y, runner_x }
 import ./figures { Cart, Runner }
 
@@ -10,6 +11,7 @@ pub view Scene(chase: Chase, shot: Camera) {
   live round = chase.round
 
   <svg class="scene" viewBox="0 0 1200 520" preserveAspectRatio="xMidYMax meet" aria-hidden="true">
+    <Backdrop shot={shot}/>
     <Road travelled={shot.travelled}/>
     if not chase.is_over() {
       <rect class="footing" x={runner_x - 23.0} y="437" width="46" height="79" rx="22"/>
