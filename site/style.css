@@ -1,5 +1,6 @@
 @import "stet/look";
 @import "./scene.css";
+@import "./running.css";
 
 @palette { color: #f3b62b }
 
@@ -75,7 +76,7 @@
 button.primary { background: var(--gold); color: var(--night); font-weight: 700 }
 button kbd { border-color: currentColor; background: none; color: inherit; opacity: 0.85 }
 
-.menu { display: grid; grid-template-columns: 1fr 20rem; gap: 1.5rem }
+.menu, .resting { display: grid; grid-template-columns: 1fr 20rem; gap: 1.5rem }
 
 .paces {
   display: grid;
@@ -99,12 +100,15 @@ button kbd { border-color: currentColor; background: none; color: inherit; opaci
   & strong { color: var(--cream); font: 700 1.25rem var(--font-heading) }
 }
 
-.setting-off {
-  display: grid;
-  grid-template: 1fr auto / 1fr auto;
+.choices {
+  display: flex;
+  flex-wrap: wrap;
+  align-content: space-between;
   gap: 0.6rem;
 
-  & .primary { grid-column: 1 / -1; height: auto; min-height: 3.25rem; font-size: 1.3rem }
+  & > * { flex: 1 0 0 }
+  & button { white-space: nowrap }
+  & .primary { flex-basis: 100%; height: 4.25rem; font-size: 1.3rem }
   & label { display: flex; align-items: center; gap: 0.5rem }
   & input { width: 100%; min-width: 0 }
 }
@@ -116,7 +120,7 @@ button kbd { border-color: currentColor; background: none; color: inherit; opaci
 @media (max-width: 46rem) {
   .game { grid-template-rows: minmax(21rem, 1fr) auto auto; padding: 0.5rem }
   .caption { display: grid; place-items: center; min-height: 3.4rem; font-size: 0.95rem }
-  .menu { grid-template-columns: 1fr; gap: 0.75rem }
+  .menu, .resting { grid-template-columns: 1fr; gap: 0.75rem }
   .paces { grid-template-columns: 1fr; gap: 0.4rem }
   .paces button { padding-block: 0.3rem }
 }

@@ -5,28 +5,58 @@ import ./game
 import ./guide
 import ./panels/button { CommandButton }
 import ./panels/menu { Menu, Title }
+import ./panels/running { Figures, Paused, Running }
 import ./scene/scene { Scene }
 import ./settings
 
 with Speaker = WebSpeaker {}
 
+// As an application, the game is given the letter keys that a screen reader would otherwise take.
 view Page() {
-  <main class="game dark" tabindex="-1" on.keydown={controls.press(event)}>
+  <div
+    id="game"
+    class="game dark"
+    role="application"
+    aria-label="Catch the Coconut Cart"
+    aria-describedby="caption"
+    tabindex="-1"
+    autofocus
+    on.keydown={controls.press(event)}
+  >
     <div class="kanga">
       <Stage/>
-      <p class="caption" role="status">{guide.caption}</p>
+      <p id="caption" class="caption" role="status">{guide.caption}</p>
     </div>
     <div class="deck">
       match game.stage {
         :menu => <Menu/>
-        :running => {}
+        :running => <Running/>
+        :paused => <Paused/>
       }
     </div>
-    <footer>
-      <CommandButton command={:voice} class="ghost small" aria-pressed={settings.has_voice}/>
-      <CommandButton command={:lights_out} class="ghost small" aria-pressed={settings.is_dark}/>
-    </footer>
-  </main>
+    <Options/>
+  </div>
+}
+
+view Options() {
+  <footer>
+    for command in controls.offered(game.stage) {
+      match command {
+        :voice => <CommandButton
+          command={command}
+          class="ghost small"
+          aria-pressed={settings.has_voice}
+        />
+        :lights_out => <CommandButton
+          command={command}
+          class="ghost small"
+          aria-pressed={settings.is_dark}
+        />
+        :pause => <CommandButton command={command} class="ghost small"/>
+        else => {}
+      }
+    }
+  </footer>
 }
 
 view Stage() {
@@ -36,6 +66,9 @@ view Stage() {
     } else {
       <Scene chase={game.chase} shot={game.shot}/>
     }
-    if game.stage == :menu { <Title/> }
+    match game.stage {
+      :menu => <Title/>
+      :running | :paused => <Figures chase={game.chase} time={game.shot.time}/>
+    }
   </div>
 }

@@ -7,17 +7,21 @@ import ./rules/route { Foot }
 import ./settings
 import ./words
 
-pub table Command | label: Str     | keys: Str {
-  start           | "Run after it" | "space"
-  next_pace       | "Change pace"  | "p"
-  new_route       | "New route"    | "n"
-  voice           | "Spoken guide" | "v"
-  lights_out      | "Lights out"   | "l"
+pub table Command | label: Str          | keys: Str {
+  start           | "Run after it"      | "space"
+  pause           | "Pause"             | "escape"
+  resume          | "Carry on"          | "space"
+  menu            | "Back to the start" | "escape"
+  next_pace       | "Change pace"       | "p"
+  new_route       | "New route"         | "n"
+  voice           | "Spoken guide"      | "v"
+  lights_out      | "Lights out"        | "l"
 }
 
 pub table offered(stage: game.Stage) -> List<Command> {
   :menu    => [:start, :next_pace, :new_route, :voice, :lights_out]
-  :running => []
+  :running => [:pause]
+  :paused  => [:resume, :menu, :voice, :lights_out]
 }
 
 pub fn shortcut(command: Command) -> shortcuts.Command<Command> {
@@ -31,6 +35,9 @@ pub fn run(command: Command) {
   @has_been_welcomed = true
   match command {
     :start => game.start()
+    :pause => game.pause()
+    :resume => game.resume()
+    :menu => game.show_menu()
     :next_pace => choose_pace(Pace.all[(Int(settings.pace) + 1) % Pace.all.size])
     :new_route => {
       settings.choose_route((settings.seed + Random.below(9998)) % 9999 + 1)

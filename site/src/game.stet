@@ -5,15 +5,20 @@ import ./audio/speaker { Speaker }
 import ./guide
 import ./rules/chase { Chase }
 import ./rules/hearing { Clocks }
+import ./rules/round { Footfall }
 import ./rules/route { Foot, Hit }
 import ./scene/camera { Camera }
 import ./settings
 import ./words
 
-pub type Stage = menu | running
+pub type Stage = menu | running | paused
+
+// `number` counts the steps, so that two alike can be told apart.
+pub data Step { number: Int, foot: Foot, footfall: Footfall }
 
 pub var stage = Stage.menu
 pub var chase = new_chase(0)
+pub var last_step: Step? = none
 
 // The picture follows the music that's being heard, and not what's being sent.
 pub var shot = Camera {}
@@ -40,8 +45,38 @@ pub fn start() {
   clocks = quiet_speaker() else return
   @chase = new_chase(clocks.earliest())
   @shot = Camera { time: heard_now(clocks) }
-  @stage = :running
+  enter(:running)
   sound_cue()
+}
+
+// The focus goes back to the game itself, since the button that had it is about to go.
+fn enter(next: Stage) {
+  @stage = next
+  @last_step = none
+  Window.focus("game")
+}
+
+pub fn pause() {
+  Speaker.hush()
+  enter(:paused)
+  guide.announce("Paused. Space takes this phrase again, and Escape gives up.")
+}
+
+pub fn resume() {
+  clocks = quiet_speaker() else return
+  if not @chase.is_over() { @chase.replay(clocks.earliest()) }
+  @shot.time = heard_now(clocks)
+  enter(:running)
+  Speaker.play(music.from_cue(@chase))
+  guide.announce("{@chase.lead.gap.words} behind. Listen.")
+}
+
+pub fn show_menu() {
+  Speaker.hush()
+  @chase = new_chase(0)
+  @shot = Camera {}
+  enter(:menu)
+  guide.announce("Back at the Tusks. Press Space to run.")
 }
 
 fn sound_cue() {
@@ -54,21 +89,25 @@ pub fn step(foot: Foot, stamp: F64) {
   Speaker.wake()
   clocks = Speaker.clocks() else return
   pressed = stamp.round().to_int_clamped()
-  match @stage {
+  footfall = match @stage {
     :running => run_on(foot, clocks.heard_at(pressed, 0))
     else => try_out(foot)
   }
+
+  @last_step = Step { number: (@last_step?.number else 0) + 1, foot, footfall }
 }
 
-fn run_on(foot: Foot, heard: Int) {
+fn run_on(foot: Foot, heard: Int) -> Footfall {
   footfall = @chase.tap(foot, heard)
   Speaker.play(note.footstep(foot, footfall))
+  footfall
 }
 
 // Outside a chase, each key plays the sort of note that it answers.
-fn try_out(foot: Foot) {
+fn try_out(foot: Foot) -> Footfall {
   hit = Hit { tick: 0, foot, surface: :coconuts, pitch: if foot == :left { 55 } else { 69 } }
   Speaker.play([note.cart_strike(hit, 0, 80)])
+  :free
 }
 
 task follow_music {
@@ -81,4 +120,12 @@ task follow_music {
     if @chase.advance(heard, clocks.earliest()) { sound_cue() }
     @shot.follow(@chase, heard)
   }
+}
+
+// Keys go to another window once this one loses the focus, so the cart has to wait.
+task pause_when_away {
+  run while @stage == :running
+
+  await Window.wait_for(["blur", "visibilitychange"])
+  pause()
 }

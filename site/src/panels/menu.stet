@@ -28,7 +28,7 @@ pub view Menu() {
         </button>
       }
     </div>
-    <div class="setting-off">
+    <div class="choices">
       <CommandButton command={:start} class="primary"/>
       <label>
         "Route"

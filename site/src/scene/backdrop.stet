@@ -20,12 +20,15 @@ pub view Backdrop(shot: Camera) {
       view tile(plot) { <Plot district={@district} plot={plot}/> }
     </Strip>
   </g>
+
   // A little dust in the air sets the runner and the cart off from the busy street.
   <linearGradient id="dust" x2="0" y2="1">
     <stop offset="0" stop-color="#ffdf9e" stop-opacity="0"/>
     <stop offset="1" stop-color="#ffdf9e" stop-opacity="0.45"/>
   </linearGradient>
-  if @district != :quay { <rect x="-900" y="130" width="3000" height="282" fill="url(#dust)"/> }
+  if @district != :quay {
+    <rect x="-900" y="130" width="3000" height="282" fill="url(#dust)"/>
+  }
 }
 
 view Strip(slid: F64, width: F64, y: Int, tile: view(Int)) {

@@ -1,0 +1,90 @@
+import test_tabs { css, role }
+import ./ears {
+  FakeSpeaker, cart_strikes, echo, last_played, last_said, listen_until, music_time, open_game,
+  wait_until,
+}
+
+with test_tabs, Speaker = FakeSpeaker()
+
+// At the gentle pace.
+const two_bars_ms = 5120
+
+test "the figures and the columns follow the chase" {
+  tab = open_game()
+  tab.click("Run after it")
+  var sizes = List<Int>(), leads = List<Text>()
+  for misses in [0, 2, 1, 3] {
+    sizes.push(cart_strikes().size)
+    echo(tab, misses)
+    leads.append(tab.texts(css("#lead")))
+  }
+
+  expect leads == ["Two bars", "Two bars", "One bar", "Two bars"]
+  expect tab.texts(css("#score")) == ["{20 * (sizes[..3].sum() - 3) + 40 * (sizes[3] - 3)}"]
+  expect tab.count(css(".two_bars.strong")) == 2 and tab.count(css(".two_bars.ragged")) == 1
+  expect tab.name_of(css(".one_bar.stumble"))
+    == "One bar, stumble: {sizes[3] - 3} of {sizes[3]} steps"
+  expect tab.texts(css(".streets .here")) == ["Market"]
+}
+
+test "a pad is a foot, which plays the cart's note back and says how it landed" {
+  tab = open_game()
+  tab.press("space")
+  strikes = cart_strikes()
+  listen_until(strikes[0].at)
+  expect tab.texts(css("#turn")) == ["Listen"]
+  for i, (off_ms, remark) in [(-80, "A touch early"), (10, "Spot on"), (80, "A touch late")] {
+    wait_until(strikes[i].at + two_bars_ms + off_ms)
+    tab.click("Right foot")
+    expect tab.has_text(css(".pad.right"), remark)
+    expect last_played().any(it => it.voice == :marimba and it.pitch == strikes[i].pitch)
+  }
+
+  expect tab.texts(css("#turn")) == ["Run!"] and tab.texts(css("#score")) == ["40"]
+  tab.click("Left foot")
+  expect tab.has_text(css(".pad.left"), "No step there") and last_played()[0].voice == :scuff
+}
+
+test "crossed feet stumble at the quick pace" {
+  tab = open_game()
+  tab.click("Haraka")
+  tab.press("space")
+  echo(tab, left: "right", right: "left")
+  expect last_said() == "Stumbled. Three bars."
+}
+
+test "a pause silences the cart, costs nothing, and ends with the phrase played afresh" {
+  tab = open_game()
+  tab.press("space")
+  before = cart_strikes()
+  listen_until(before[1].at)
+  hushes = Speaker.hush.calls.size
+  if each(true, false) {
+    tab.press("escape")
+  } else {
+    tab.hide()
+    tab.show()
+  }
+
+  expect Speaker.hush.calls.size == hushes + 1
+  listen_until(music_time() + 60_000)
+  expect tab.has_text(role(:status), "Paused.")
+  tab.press("space")
+  expect cart_strikes().map(it => it.pitch) == before.map(it => it.pitch)
+  expect cart_strikes()[0].at > music_time()
+  echo(tab)
+  expect last_said() == "Gaining."
+}
+
+test "holding Escape only pauses, and giving up starts the next run from nothing" {
+  tab = open_game()
+  tab.press("space")
+  echo(tab, misses: 3)
+  tab.key_down("escape")
+  tab.key_repeat("escape")
+  tab.key_up("escape")
+  expect tab.is_visible("Carry on")
+  tab.press("escape")
+  tab.press("space")
+  expect tab.texts(css(".figures dd")) == ["Two bars", "Listen", "0"]
+}
