@@ -61,6 +61,8 @@
   & p { max-width: none; color: inherit; font-size: clamp(0.9rem, 1.5vw, 1.2rem); font-weight: 600 }
 }
 
+.outcome { color: var(--cream); text-shadow: 0 2px 10px #5c1238 }
+
 .stage.unlit {
   display: grid;
   place-items: center;
@@ -97,6 +99,7 @@ button kbd { border-color: currentColor; background: none; color: inherit; opaci
   }
 
   & [aria-pressed="true"] { border-color: var(--gold) }
+  & .best { color: var(--gold) }
   & strong { color: var(--cream); font: 700 1.25rem var(--font-heading) }
 }
 

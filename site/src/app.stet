@@ -5,6 +5,7 @@ import ./game
 import ./guide
 import ./panels/button { CommandButton }
 import ./panels/menu { Menu, Title }
+import ./panels/results { Outcome, Results }
 import ./panels/running { Figures, Paused, Running }
 import ./scene/scene { Scene }
 import ./settings
@@ -32,6 +33,7 @@ view Page() {
         :menu => <Menu/>
         :running => <Running/>
         :paused => <Paused/>
+        :finished => <Results/>
       }
     </div>
     <Options/>
@@ -69,6 +71,7 @@ view Stage() {
     match game.stage {
       :menu => <Title/>
       :running | :paused => <Figures chase={game.chase} time={game.shot.time}/>
+      :finished => <Outcome/>
     }
   </div>
 }

@@ -6,8 +6,9 @@ test "the cart can be caught by ear alone" with test_tabs, Speaker = FakeSpeaker
   tab = open_game()
   tab.press("p")
   tab.press("space")
-  var said = List<Text>()
+  var said = List<Text>(), sizes = List<Int>()
   for _ in 0..14 {
+    sizes.push(cart_strikes().size)
     echo(tab)
     said.push(last_said())
   }
@@ -15,6 +16,21 @@ test "the cart can be caught by ear alone" with test_tabs, Speaker = FakeSpeaker
   expect said[..2] == ["Gaining.", "Closer! One bar."]
   expect said[3..5] == ["Closer! One beat.", "Stay with it."]
   expect said[11..] == ["Stay with it. The Old Port.", "Reach for it!", "Caught it!"]
+
+  // The results wait for the unison, which ends five bars after its cue.
+  cued = ears.last_music()[0].at
+  listen_until(cued + 5 * 2240)
+  expect last_said() == "Caught it!" and tab.count(css(".sunburst")) == 1
+  listen_until(cued + 5 * 2240 + 2500)
+
+  // Every step was spot on, and there were two phrases to spare.
+  steps = sizes.sum()
+  points =
+    (20 * sizes[..2].sum() + 40 * sizes[2..4].sum() + 80 * sizes[4..].sum() + 4000).with_commas()
+  expect last_said().starts_with("{steps} of {steps} steps, for {points} points. That's your best")
+  expect tab.texts(css("h1")) == ["You caught the cart!"]
+  tab.reload()
+  expect tab.texts(css(".best")) == ["Best {points}"] and tab.has_text("Haraka", "Best")
 }
 
 test "steps are judged by when a slow speaker is heard"
@@ -61,4 +77,39 @@ test "the scenery changes at the corner" with test_tabs, Speaker = FakeSpeaker()
   echo(tab)
   listen_until(cart_strikes()[0].at)
   expect tab.is_visible(css(".stage.market"))
+}
+
+test "a runner who stops loses the cart, keeps their best, and can run again"
+    with test_tabs, Speaker = FakeSpeaker() {
+  set_time_limit(120s)
+  tab = open_game()
+  tab.store(:local, "settings", `{"best_by_pace": {"jog": 1234}}`)
+  tab.press("space")
+  var sizes = List<Int>()
+  for phrase in 0..16 {
+    sizes.push(cart_strikes().size)
+    echo(tab, misses: if phrase == 0 { 0 } else { 99 })
+  }
+
+  expect last_said() == "It's over the edge!" and tab.count(css(".splash")) == 1
+  tab.press("escape")
+  expect last_said().starts_with(
+    "{sizes[0]} of {sizes.sum()} steps, for {20 * sizes[0]} points. Your best is 1,234."
+  )
+  expect tab.texts(css("h1")) == ["Into the harbour"]
+  tab.press("space")
+  echo(tab)
+  expect last_said() == "Gaining."
+  for _ in 0..2 { tab.press("escape") }
+  expect tab.texts(css(".best")) == ["Best 1,234"]
+}
+
+// A page that's unloading can't reach a test's fake, so this is tried with the real speaker.
+test "reloading in the middle of a chase goes back to the menu" with test_tabs {
+  set_time_limit(120s)
+  tab = open_game()
+  for key in ["space", "f", "escape", "space"] { tab.press(key) }
+  expect tab.is_visible("Left foot")
+  tab.reload()
+  expect tab.is_visible("Run after it")
 }

@@ -12,6 +12,7 @@ pub table Command | label: Str          | keys: Str {
   pause           | "Pause"             | "escape"
   resume          | "Carry on"          | "space"
   menu            | "Back to the start" | "escape"
+  again           | "Run again"         | "space"
   next_pace       | "Change pace"       | "p"
   new_route       | "New route"         | "n"
   voice           | "Spoken guide"      | "v"
@@ -19,9 +20,10 @@ pub table Command | label: Str          | keys: Str {
 }
 
 pub table offered(stage: game.Stage) -> List<Command> {
-  :menu    => [:start, :next_pace, :new_route, :voice, :lights_out]
-  :running => [:pause]
-  :paused  => [:resume, :menu, :voice, :lights_out]
+  :menu     => [:start, :next_pace, :new_route, :voice, :lights_out]
+  :running  => [:pause]
+  :paused   => [:resume, :menu, :voice, :lights_out]
+  :finished => [:again, :menu, :voice, :lights_out]
 }
 
 pub fn shortcut(command: Command) -> shortcuts.Command<Command> {
@@ -34,7 +36,7 @@ var has_been_welcomed = false
 pub fn run(command: Command) {
   @has_been_welcomed = true
   match command {
-    :start => game.start()
+    :start | :again => game.start()
     :pause => game.pause()
     :resume => game.resume()
     :menu => game.show_menu()

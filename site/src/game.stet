@@ -1,4 +1,5 @@
 // The chase that's under way, and the steps that tie its rules to the speaker.
+import ./audio/finale
 import ./audio/music
 import ./audio/note
 import ./audio/speaker { Speaker }
@@ -11,7 +12,7 @@ import ./scene/camera { Camera }
 import ./settings
 import ./words
 
-pub type Stage = menu | running | paused
+pub type Stage = menu | running | paused | finished
 
 // `number` counts the steps, so that two alike can be told apart.
 pub data Step { number: Int, foot: Foot, footfall: Footfall }
@@ -19,6 +20,9 @@ pub data Step { number: Int, foot: Foot, footfall: Footfall }
 pub var stage = Stage.menu
 pub var chase = new_chase(0)
 pub var last_step: Step? = none
+
+// The score that the chase had to beat, as it was when the chase ended.
+pub var best_before = 0
 
 // The picture follows the music that's being heard, and not what's being sent.
 pub var shot = Camera {}
@@ -56,15 +60,17 @@ fn enter(next: Stage) {
   Window.focus("game")
 }
 
+// During the ending there's nothing to come back to, so this skips to the results.
 pub fn pause() {
   Speaker.hush()
+  if @chase.is_over() { return finish() }
   enter(:paused)
   guide.announce("Paused. Space takes this phrase again, and Escape gives up.")
 }
 
 pub fn resume() {
   clocks = quiet_speaker() else return
-  if not @chase.is_over() { @chase.replay(clocks.earliest()) }
+  @chase.replay(clocks.earliest())
   @shot.time = heard_now(clocks)
   enter(:running)
   Speaker.play(music.from_cue(@chase))
@@ -82,6 +88,17 @@ pub fn show_menu() {
 fn sound_cue() {
   Speaker.play(music.from_cue(@chase))
   guide.announce(words.for_cue(@chase))
+}
+
+fn keep_score() {
+  @best_before = settings.best_at(@chase.route.pace)
+  settings.record_score(@chase.route.pace, @chase.score())
+}
+
+fn finish() {
+  @shot.follow(@chase, finale.ends(@chase))
+  enter(:finished)
+  guide.announce("{words.tally(@chase, @best_before)} Space runs again, and Escape goes back.")
 }
 
 // `stamp` is when the key went down, which on a busy page is earlier than now.
@@ -117,8 +134,13 @@ task follow_music {
     _ = await Window.next_frame()
     clocks = Speaker.clocks() else continue
     heard = heard_now(clocks)
-    if @chase.advance(heard, clocks.earliest()) { sound_cue() }
+    if @chase.advance(heard, clocks.earliest()) {
+      sound_cue()
+      if @chase.is_over() { keep_score() }
+    }
+
     @shot.follow(@chase, heard)
+    if @chase.is_over() and heard >= finale.ends(@chase) { return finish() }
   }
 }
 

@@ -5,7 +5,13 @@ import storage
 import ./rules/pace { Pace }
 import ./rules/route { Seed }
 
-data Saved { pace: Pace = :jog, has_voice: Bool = true, is_dark: Bool = false }
+data Saved {
+  pace: Pace = :jog,
+  has_voice: Bool = true,
+  is_dark: Bool = false,
+  best_by_pace: Map<Text, Int> = Map(),
+}
+
 Saved is Json
 
 live saved = storage.slot("settings", Saved {})
@@ -21,3 +27,12 @@ pub fn choose_route(chosen: Seed) { router.replace("?route={chosen}") }
 pub fn choose_pace(chosen: Pace) { @saved.change(it => it.pace = chosen) }
 pub fn toggle_voice() { @saved.change(it => it.has_voice = not it.has_voice) }
 pub fn toggle_dark() { @saved.change(it => it.is_dark = not it.is_dark) }
+
+pub fn best_at(run_at: Pace) -> Int { @saved.value.best_by_pace.get(run_at.name) else 0 }
+
+pub fn record_score(run_at: Pace, score: Int) {
+  @saved.change(it => {
+    edit kept = it.best_by_pace.get_or_insert(run_at.name, 0)
+    kept = max(kept, score)
+  })
+}

@@ -21,3 +21,24 @@ pub fn for_cue(chase: Chase) -> Text {
 
   if chase.is_at_corner() { "{news} {chase.round.phrase.street}." } else { news }
 }
+
+pub fn headline(chase: Chase) -> Text {
+  if chase.cue == :caught { "You caught the cart!" } else { "Into the harbour" }
+}
+
+pub fn tally(chase: Chase, best_before: Int) -> Text {
+  landed = chase.done.sum(round => round.landed())
+  owed = chase.done.sum(round => round.marks.size)
+  figures = "{landed} of {owed} steps, for {chase.score().with_commas()} points."
+  if chase.score() > best_before { return "{figures} That's your best at this pace." }
+  if best_before == 0 { figures } else { "{figures} Your best is {best_before.with_commas()}." }
+}
+
+// A Swahili proverb, of the kind that's printed on a kanga.
+pub fn proverb(chase: Chase) -> Text {
+  if chase.cue == :caught {
+    return "Mvumilivu hula mbivu. The patient one eats ripe fruit."
+  }
+
+  "Kuteleza si kuanguka. To slip is not to fall."
+}

@@ -25,6 +25,9 @@ pub view Menu() {
         >
           <strong>{pace.title}</strong>
           <span>{pace.meaning}</span>
+          if settings.best_at(pace) > 0 {
+            <span class="best">"Best {settings.best_at(pace).with_commas()}"</span>
+          }
         </button>
       }
     </div>

@@ -11,6 +11,9 @@ pub const ground_y = 430.0
 // The cart's wheel is this far ahead of a runner who's holding its handle.
 const handle_distance = 182.0
 
+// From here, an escaping cart lands inside the picture.
+const splash_distance = 580.0
+
 // How long an escaping cart is in the air.
 pub const fall_ms = 600
 
@@ -51,7 +54,12 @@ pub fn Camera.has_stopped(self, chase: Chase) -> Bool {
 pub fn Camera.follow(edit self, chase: Chase, heard: Int) {
   elapsed = F64(max(0, heard - @time))
   @time = max(@time, heard)
-  target = if chase.cue == :caught { handle_distance } else { distance_at(chase.round.gap) }
+  target = match chase.cue {
+    :caught => handle_distance
+    :escaped => splash_distance
+    else => distance_at(chase.round.gap)
+  }
+
   @distance = toward(@distance, target, 0.16 * elapsed)
   if not @has_stopped(chase) {
     @travelled += @speed(chase.round) * elapsed

@@ -5,13 +5,23 @@ import ../rules/round { Mark }
 import ../rules/route { Hit, Surface }
 import ./backdrop { Backdrop }
 import ./camera { Camera, ground_y, runner_x }
+import ./endings { QuayEnd, Splash, Sunburst }
 import ./figures { Cart, Runner }
 
 pub view Scene(chase: Chase, shot: Camera) {
   live round = chase.round
+  live cart_x = runner_x + shot.distance
+  live bounce = jolt(chase, shot.time)
+  live since_ending = shot.time - finale.starts(chase)
+
+  // The end of the quay slides in with the ground, and stops under the cart's wheel.
+  live edge_x = @cart_x + F64(max(0, -@since_ending - camera.fall_ms)) * shot.speed(@round)
 
   <svg class="scene" viewBox="0 0 1200 520" preserveAspectRatio="xMidYMax meet" aria-hidden="true">
     <Backdrop shot={shot}/>
+    if chase.cue == :caught and @since_ending >= 0 {
+      <Sunburst since={@since_ending} flare={@bounce}/>
+    }
     <Road travelled={shot.travelled}/>
     if not chase.is_over() {
       <rect class="footing" x={runner_x - 23.0} y="437" width="46" height="79" rx="22"/>
@@ -21,9 +31,15 @@ pub view Scene(chase: Chase, shot: Camera) {
         }
       }
     }
-    <g class="cart" transform="translate({runner_x + shot.distance} {ground_y})">
-      <Cart rolled={shot.travelled} jolt={jolt(chase, shot.time)}/>
+    if chase.cue == :escaped { <g transform="translate({@edge_x} 0)"><QuayEnd/></g> }
+    <g class="cart" transform="translate({@cart_x} {ground_y})">
+      <g transform={if chase.cue == :escaped { endings.tumble(@since_ending) } else { "" }}>
+        <Cart rolled={shot.travelled} jolt={@bounce}/>
+      </g>
     </g>
+    if chase.cue == :escaped {
+      <g class="splash" transform="translate({@edge_x} 0)"><Splash since={@since_ending}/></g>
+    }
     <g transform="translate({runner_x} {ground_y})">
       <Runner
         steps={F64(shot.time) / F64(@round.pace.tick_ms) + 0.45}
