@@ -26,6 +26,7 @@
   display: grid;
   place-content: center;
   gap: 0;
+  min-height: 7rem;
   border: 2px solid var(--foot);
   border-radius: 14px;
   background: var(--panel);

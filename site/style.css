@@ -110,7 +110,7 @@ button kbd { border-color: currentColor; background: none; color: inherit; opaci
   gap: 0.6rem;
 
   & > * { flex: 1 0 0 }
-  & button { white-space: nowrap }
+  & button, & label { white-space: nowrap }
   & .primary { flex-basis: 100%; height: 4.25rem; font-size: 1.3rem }
   & label { display: flex; align-items: center; gap: 0.5rem }
   & input { width: 100%; min-width: 0 }

@@ -4,6 +4,7 @@ import ./controls
 import ./game
 import ./guide
 import ./panels/button { CommandButton }
+import ./panels/delay { Delay, DelayTitle }
 import ./panels/menu { Menu, Title }
 import ./panels/results { Outcome, Results }
 import ./panels/running { Figures, Paused, Running }
@@ -34,6 +35,7 @@ view Page() {
         :running => <Running/>
         :paused => <Paused/>
         :finished => <Results/>
+        :delay => <Delay/>
       }
     </div>
     <Options/>
@@ -54,7 +56,8 @@ view Options() {
           class="ghost small"
           aria-pressed={settings.is_dark}
         />
-        :pause => <CommandButton command={command} class="ghost small"/>
+        :menu if game.stage == :delay => <CommandButton command={command} class="ghost small"/>
+        :pause | :delay => <CommandButton command={command} class="ghost small"/>
         else => {}
       }
     }
@@ -72,6 +75,7 @@ view Stage() {
       :menu => <Title/>
       :running | :paused => <Figures chase={game.chase} time={game.shot.time}/>
       :finished => <Outcome/>
+      :delay => <DelayTitle/>
     }
   </div>
 }

@@ -15,12 +15,15 @@ pub table Command | label: Str          | keys: Str {
   again           | "Run again"         | "space"
   next_pace       | "Change pace"       | "p"
   new_route       | "New route"         | "n"
+  delay           | "Speaker delay"     | "d"
+  measure         | "Measure it"        | "space"
   voice           | "Spoken guide"      | "v"
   lights_out      | "Lights out"        | "l"
 }
 
 pub table offered(stage: game.Stage) -> List<Command> {
-  :menu     => [:start, :next_pace, :new_route, :voice, :lights_out]
+  :menu     => [:start, :next_pace, :new_route, :delay, :voice, :lights_out]
+  :delay    => [:measure, :menu]
   :running  => [:pause]
   :paused   => [:resume, :menu, :voice, :lights_out]
   :finished => [:again, :menu, :voice, :lights_out]
@@ -40,6 +43,8 @@ pub fn run(command: Command) {
     :pause => game.pause()
     :resume => game.resume()
     :menu => game.show_menu()
+    :delay => game.show_delay()
+    :measure => game.measure_delay()
     :next_pace => choose_pace(Pace.all[(Int(settings.pace) + 1) % Pace.all.size])
     :new_route => {
       settings.choose_route((settings.seed + Random.below(9998)) % 9999 + 1)

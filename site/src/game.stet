@@ -4,6 +4,7 @@ import ./audio/music
 import ./audio/note
 import ./audio/speaker { Speaker }
 import ./guide
+import ./measuring
 import ./rules/chase { Chase }
 import ./rules/hearing { Clocks }
 import ./rules/round { Footfall }
@@ -12,7 +13,7 @@ import ./scene/camera { Camera }
 import ./settings
 import ./words
 
-pub type Stage = menu | running | paused | finished
+pub type Stage = menu | running | paused | finished | delay
 
 // `number` counts the steps, so that two alike can be told apart.
 pub data Step { number: Int, foot: Foot, footfall: Footfall }
@@ -31,7 +32,7 @@ fn new_chase(earliest: Int) -> Chase {
   Chase(route.compose(settings.seed, settings.pace), earliest)
 }
 
-fn heard_now(clocks: Clocks) -> Int { clocks.heard_at(clocks.page_time, 0) }
+fn heard_now(clocks: Clocks) -> Int { clocks.heard_at(clocks.page_time, settings.extra_delay) }
 
 // Gets the speaker ready for something new, or says that there's no sound to be had.
 fn quiet_speaker() -> Clocks? {
@@ -57,6 +58,7 @@ pub fn start() {
 fn enter(next: Stage) {
   @stage = next
   @last_step = none
+  measuring.stop()
   Window.focus("game")
 }
 
@@ -85,6 +87,15 @@ pub fn show_menu() {
   guide.announce("Back at the Tusks. Press Space to run.")
 }
 
+pub fn show_delay() {
+  enter(:delay)
+  guide.announce("Press Space, then tap F in time with the twelve knocks. Escape goes back.")
+}
+
+pub fn measure_delay() {
+  if quiet_speaker() is some(clocks) { measuring.start(clocks) }
+}
+
 fn sound_cue() {
   Speaker.play(music.from_cue(@chase))
   guide.announce(words.for_cue(@chase))
@@ -107,7 +118,11 @@ pub fn step(foot: Foot, stamp: F64) {
   clocks = Speaker.clocks() else return
   pressed = stamp.round().to_int_clamped()
   footfall = match @stage {
-    :running => run_on(foot, clocks.heard_at(pressed, 0))
+    :running => run_on(foot, clocks.heard_at(pressed, settings.extra_delay))
+    :delay => {
+      measuring.tap(clocks, pressed)
+      Footfall.free
+    }
     else => try_out(foot)
   }
 

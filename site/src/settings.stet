@@ -2,11 +2,13 @@
 import json { Json }
 import router
 import storage
+import ./rules/hearing { ExtraDelay }
 import ./rules/pace { Pace }
 import ./rules/route { Seed }
 
 data Saved {
   pace: Pace = :jog,
+  extra_delay: ExtraDelay = 0,
   has_voice: Bool = true,
   is_dark: Bool = false,
   best_by_pace: Map<Text, Int> = Map(),
@@ -17,6 +19,7 @@ Saved is Json
 live saved = storage.slot("settings", Saved {})
 
 pub live pace = @saved.value.pace
+pub live extra_delay: ExtraDelay = @saved.value.extra_delay
 pub live has_voice = @saved.value.has_voice
 pub live is_dark = @saved.value.is_dark
 pub live seed: Seed = seed_in(router.query("route")) else 1
@@ -25,6 +28,7 @@ fn seed_in(text: Text?) -> Seed? { Seed.of(try text?.to_int()) }
 
 pub fn choose_route(chosen: Seed) { router.replace("?route={chosen}") }
 pub fn choose_pace(chosen: Pace) { @saved.change(it => it.pace = chosen) }
+pub fn set_extra_delay(delay: ExtraDelay) { @saved.change(it => it.extra_delay = delay) }
 pub fn toggle_voice() { @saved.change(it => it.has_voice = not it.has_voice) }
 pub fn toggle_dark() { @saved.change(it => it.is_dark = not it.is_dark) }
 

@@ -35,7 +35,12 @@ pub view Menu() {
       <CommandButton command={:start} class="primary"/>
       <label>
         "Route"
-        <input inputmode="numeric" value={settings.seed} on.change={settings.choose_route(value)}/>
+        <input
+          inputmode="numeric"
+          value={settings.seed}
+          on.change={settings.choose_route(value)}
+          on.keydown.enter={Window.focus("game")}
+        />
       </label>
       <CommandButton command={:new_route}/>
     </div>

@@ -45,7 +45,7 @@ pub view Paused() {
   </section>
 }
 
-view Pad(foot: Foot, letter: Str, label: Str) {
+pub view Pad(foot: Foot, letter: Str, label: Str) {
   <button
     class="plain pad {foot.name}"
     aria-label={label}

@@ -1,0 +1,49 @@
+// The sound check that's under way, if there is one.
+import ./audio/note { Note }
+import ./audio/speaker { Speaker }
+import ./guide
+import ./rules/hearing { Clocks }
+import ./rules/sound_check { SoundCheck }
+import ./settings
+
+pub var check: SoundCheck? = none
+
+pub fn start(clocks: Clocks) {
+  started = SoundCheck(clocks.earliest())
+  Speaker.play(List.filled_by(sound_check.knocks, i => {
+    Note { at: started.knock_time(i), voice: :coconuts, pitch: 67, volume: 90 }
+  }))
+
+  @check = started
+  guide.announce("Tap along.")
+}
+
+pub fn stop() { @check = none }
+
+// A tap makes no sound here, since the player would hear it late and tap early to make up for that.
+// The old setting is left out, because the new one takes its place.
+pub fn tap(clocks: Clocks, stamp: Int) {
+  if edit @check is some(check) { check.tap(clocks.heard_at(stamp, 0)) }
+}
+
+task await_last_knock {
+  run while @check is not none
+
+  loop {
+    _ = await Window.next_frame()
+    clocks = Speaker.clocks() else continue
+    if @check is some(check) and clocks.heard_at(clocks.page_time, 0) >= check.ends() {
+      conclude(check)
+      return stop()
+    }
+  }
+}
+
+fn conclude(finished: SoundCheck) {
+  delay = finished.delay() else return guide.announce(
+    "Those taps didn't follow the knocks, so nothing has changed. Space tries again."
+  )
+
+  settings.set_extra_delay(delay)
+  guide.announce("Allowing for {delay} milliseconds. Escape goes back.")
+}

@@ -1,0 +1,29 @@
+// The screen that measures the speaker's delay.
+import ../measuring
+import ../settings
+import ./button { CommandButton }
+import ./running { Pad }
+
+pub view DelayTitle() {
+  <hgroup class="title">
+    <h1>"Speaker delay"</h1>
+    <p>"Wireless speakers can play later than your browser knows. Measure it once, by ear."</p>
+  </hgroup>
+}
+
+pub view Delay() {
+  <section class="resting" aria-label="Sound check">
+    <Pad foot={:left} letter="F" label="Tap with the knocks"/>
+    <div class="choices">
+      <CommandButton command={:measure} class="primary"/>
+      <label>
+        "Extra milliseconds"
+        <input
+          value={settings.extra_delay}
+          on.change={settings.set_extra_delay(value)}
+          on.keydown.enter={Window.focus("game")}
+        />
+      </label>
+    </div>
+  </section>
+}

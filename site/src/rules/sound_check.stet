@@ -1,0 +1,38 @@
+// Measures the delay that the browser doesn't know about, from taps along with a steady knock.
+import ./hearing { ExtraDelay }
+
+pub const knocks = 12
+
+// The first few knocks are for finding the beat.
+const practice_knocks = 3
+const spacing_ms = 800
+
+// A tap belongs to a knock from this long before it, since delay makes taps late and not early.
+const early_ms = 200
+const agreement_ms = 50
+const taps_to_agree = 5
+
+// `lags` has how late the first tap was, for each knock that has had one.
+pub type SoundCheck { starts: Int, lags: Map<Int, Int> }
+
+pub fn SoundCheck.new(earliest: Int) -> SoundCheck {
+  SoundCheck { starts: earliest + spacing_ms, lags: Map() }
+}
+
+pub fn SoundCheck.knock_time(self, knock: Int) -> Int { @starts + knock * spacing_ms }
+pub fn SoundCheck.ends(self) -> Int { @knock_time(knocks) }
+
+pub fn SoundCheck.tap(edit self, time: Int) {
+  knock = (time - @starts + early_ms).floor_div(spacing_ms)
+  if practice_knocks <= knock < knocks and not @lags.has(knock) {
+    @lags[knock] = time - @knock_time(knock)
+  }
+}
+
+// The middle lag, provided that enough of the others agree with it.
+pub fn SoundCheck.delay(self) -> ExtraDelay? {
+  lags = @lags.values().sorted()
+  middle = try lags.get(lags.size / 2)
+  if lags.count(lag => (lag - middle).abs() <= agreement_ms) < taps_to_agree { return none }
+  ExtraDelay.of(middle)
+}
