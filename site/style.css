@@ -116,6 +116,17 @@ button kbd { border-color: currentColor; background: none; color: inherit; opaci
   & input { width: 100%; min-width: 0 }
 }
 
+.help[open] {
+  display: grid;
+  grid-template-columns: 1fr 13rem;
+  gap: 0.5rem 2.5rem;
+  width: min(52rem, 100% - 1rem);
+  max-width: none;
+
+  & header { grid-column: 1 / -1; display: flex; align-items: center; justify-content: space-between }
+  & strong { color: var(--gold) }
+}
+
 @media (pointer: coarse) {
   button kbd.shortcut { display: none }
 }
@@ -123,7 +134,7 @@ button kbd { border-color: currentColor; background: none; color: inherit; opaci
 @media (max-width: 46rem) {
   .game { grid-template-rows: minmax(21rem, 1fr) auto auto; padding: 0.5rem }
   .caption { display: grid; place-items: center; min-height: 3.4rem; font-size: 0.95rem }
-  .menu, .resting { grid-template-columns: 1fr; gap: 0.75rem }
+  .menu, .resting, .help[open] { grid-template-columns: 1fr; gap: 0.75rem }
   .paces { grid-template-columns: 1fr; gap: 0.4rem }
   .paces button { padding-block: 0.3rem }
 }

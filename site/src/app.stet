@@ -5,6 +5,7 @@ import ./game
 import ./guide
 import ./panels/button { CommandButton }
 import ./panels/delay { Delay, DelayTitle }
+import ./panels/help { Help }
 import ./panels/menu { Menu, Title }
 import ./panels/results { Outcome, Results }
 import ./panels/running { Figures, Paused, Running }
@@ -39,6 +40,7 @@ view Page() {
       }
     </div>
     <Options/>
+    if controls.is_helping { <Help/> }
   </div>
 }
 
@@ -57,7 +59,7 @@ view Options() {
           aria-pressed={settings.is_dark}
         />
         :menu if game.stage == :delay => <CommandButton command={command} class="ghost small"/>
-        :pause | :delay => <CommandButton command={command} class="ghost small"/>
+        :pause | :help | :delay => <CommandButton command={command} class="ghost small"/>
         else => {}
       }
     }

@@ -15,6 +15,7 @@ pub table Command | label: Str          | keys: Str {
   again           | "Run again"         | "space"
   next_pace       | "Change pace"       | "p"
   new_route       | "New route"         | "n"
+  help            | "How to play"       | "h"
   delay           | "Speaker delay"     | "d"
   measure         | "Measure it"        | "space"
   voice           | "Spoken guide"      | "v"
@@ -22,7 +23,7 @@ pub table Command | label: Str          | keys: Str {
 }
 
 pub table offered(stage: game.Stage) -> List<Command> {
-  :menu     => [:start, :next_pace, :new_route, :delay, :voice, :lights_out]
+  :menu     => [:start, :next_pace, :new_route, :help, :delay, :voice, :lights_out]
   :delay    => [:measure, :menu]
   :running  => [:pause]
   :paused   => [:resume, :menu, :voice, :lights_out]
@@ -33,6 +34,7 @@ pub fn shortcut(command: Command) -> shortcuts.Command<Command> {
   shortcuts.Command { id: command, label: command.label, keys: command.keys }
 }
 
+pub var is_helping = false
 var listener = shortcuts.Listener()
 var has_been_welcomed = false
 
@@ -43,6 +45,7 @@ pub fn run(command: Command) {
     :pause => game.pause()
     :resume => game.resume()
     :menu => game.show_menu()
+    :help => open_help()
     :delay => game.show_delay()
     :measure => game.measure_delay()
     :next_pace => choose_pace(Pace.all[(Int(settings.pace) + 1) % Pace.all.size])
@@ -60,6 +63,18 @@ pub fn run(command: Command) {
       guide.announce(if settings.is_dark { "Lights out." } else { "Lights on." })
     }
   }
+}
+
+fn open_help() {
+  @is_helping = true
+  lessons = words.lessons.map(((heading, text)) => "{heading} {text}").join(" ")
+  keys = offered(:menu).map(it => "{it.keys.upper_ascii()}: {it.label}.").join(" ")
+  guide.speak("{lessons} Escape closes this, and then the keys are: {keys}")
+}
+
+pub fn close_help() {
+  @is_helping = false
+  guide.speak("Press Space to run.")
 }
 
 pub fn choose_pace(pace: Pace) {

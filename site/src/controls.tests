@@ -7,7 +7,8 @@ with test_tabs, Speaker = FakeSpeaker()
 test "the first key introduces the game aloud, and each foot plays its own note" {
   tab = open_game()
   tab.press("f")
-  expect last_said().starts_with("Catch the Coconut Cart. F is your left foot")
+  expect last_said().starts_with("Catch the Coconut Cart.")
+    and last_said().contains("F is your left foot")
   low = last_played()[0]
   tab.press("right")
   high = last_played()[0]
@@ -67,4 +68,16 @@ test "lights out takes the picture away" {
   expect tab.count(css(".scene")) == 1
   tab.press("l")
   expect tab.count(css(".scene")) == 0
+}
+
+test "the help is read aloud with its keys, and closing it doesn't start a chase" {
+  tab = open_game()
+  tab.press("h")
+  lessons = tab.texts(css("#lessons p"))
+  expect lessons.size == 4 and lessons.all(lesson => last_said().contains(lesson))
+  expect last_said().contains("D: Speaker delay.")
+  tab.press(each("escape", "space"))
+  expect tab.count(role(:dialog)) == 0 and last_said() == "Press Space to run."
+  tab.press("space")
+  expect tab.is_visible("Left foot")
 }

@@ -1,8 +1,33 @@
 // What the guide says. Between phrases it has about two seconds, so those lines are short.
 import ./rules/chase { Chase }
 
-pub const welcome =
-  "Catch the Coconut Cart. F is your left foot, and J is your right. " + "Press Space to run."
+pub const welcome = "Catch the Coconut Cart. Listen to the cart, and after the whistle, tap its "
+  + "rhythm back. F is your left foot, and J is your right. Press Space to run, or H for help."
+
+// Each has a heading and an explanation.
+pub const lessons: List<(Text, Text)> = [
+  (
+    "Listen, then echo.",
+    "The cart rattles out two bars. A beat after the whistle, tap them back. Low notes are your "
+      + "left foot, F. High notes are your right, J. The arrow keys work too, and Escape pauses.",
+  ),
+  (
+    "Close the gap.",
+    "A phrase with one slip or none is strong. Two strong phrases take you from two bars behind "
+      + "to one, and two more to a single beat. There's no whistle then: just follow every knock "
+      + "one beat later. Three slips in a phrase are a stumble, and the cart draws away.",
+  ),
+  (
+    "Hear where you are.",
+    "Between phrases, three brass cups mean that you're gaining. A rising flute means closer, and "
+      + "a falling one means a stumble. Then a bell rings once for each bar of the gap, or "
+      + "flutters for a beat.",
+  ),
+  (
+    "Catch it on the quay.",
+    "Two strong phrases there, a beat behind, and the handle is yours. After four comes the water.",
+  ),
+]
 
 pub fn for_cue(chase: Chase) -> Text {
   gap = chase.lead.gap.words
