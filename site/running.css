@@ -97,7 +97,7 @@
   &.stumble { background: #ff7a66; &::before { content: "×" } }
 }
 
-@media (max-width: 46rem) {
+@media (max-width: 46rem) and (orientation: portrait) {
   .figures { inset: 0.5rem 0.4rem auto }
   .running { grid-template: auto 12rem / 1fr 1fr; gap: 0.6rem }
   .running .streets { grid-area: 1 / 1 / 2 / 3 }

@@ -41,3 +41,11 @@
 
 .fruit { stroke-width: 12; stroke-linecap: round; stroke-dasharray: 0 12 }
 .water { fill: #287a94 }
+
+@media (max-width: 46rem) and (orientation: portrait) {
+  .scene { left: calc(-10% * var(--zoom)); width: calc(100% * var(--zoom)); max-width: none }
+}
+
+@media (prefers-reduced-motion: reduce) {
+  .sunburst, .paving { display: none }
+}

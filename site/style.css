@@ -122,6 +122,7 @@ button kbd { border-color: currentColor; background: none; color: inherit; opaci
   gap: 0.5rem 2.5rem;
   width: min(52rem, 100% - 1rem);
   max-width: none;
+  background: var(--panel);
 
   & header { grid-column: 1 / -1; display: flex; align-items: center; justify-content: space-between }
   & strong { color: var(--gold) }
@@ -131,10 +132,18 @@ button kbd { border-color: currentColor; background: none; color: inherit; opaci
   button kbd.shortcut { display: none }
 }
 
-@media (max-width: 46rem) {
+@media (max-width: 46rem) and (orientation: portrait) {
   .game { grid-template-rows: minmax(21rem, 1fr) auto auto; padding: 0.5rem }
   .caption { display: grid; place-items: center; min-height: 3.4rem; font-size: 0.95rem }
   .menu, .resting, .help[open] { grid-template-columns: 1fr; gap: 0.75rem }
   .paces { grid-template-columns: 1fr; gap: 0.4rem }
   .paces button { padding-block: 0.3rem }
+}
+
+@media (max-height: 32rem) and (orientation: landscape) {
+  .game { grid-template-rows: minmax(12rem, 1fr) auto auto; gap: 0.3rem; padding: 0.3rem }
+  .kanga { padding: 4px; background: var(--red) }
+  .caption { padding-block: 0.2rem; font-size: 0.9rem }
+  .stage, .deck, .pad { min-height: 4.5rem }
+  .phrases, .choices .primary { height: 3rem }
 }

@@ -113,3 +113,27 @@ test "reloading in the middle of a chase goes back to the menu" with test_tabs {
   tab.reload()
   expect tab.is_visible("Run after it")
 }
+
+test "on a phone, the runner, the cart and both feet are in view"
+    with test_tabs, Speaker = FakeSpeaker() {
+  set_time_limit(120s)
+  (width, height) = each((360, 700), (844, 390))
+  tab = open_game()
+  tab.resize(width, height)
+  expect not tab.overflows_horizontally(css("html"))
+  tab.tap("Run after it")
+  for box in tab.bounding_boxes(css(".runner, .cart, .pad")) {
+    expect box.x >= 0.0 and box.x + box.width <= F64(width)
+    expect box.y >= 0.0 and box.y + box.height <= F64(height)
+  }
+
+  tab.tap("Left foot")
+  expect ears.last_played().map(note => note.voice) == [:sandal]
+}
+
+test "random clicks and keys break nothing" with test_tabs {
+  set_time_limit(120s)
+  tab = open_game()
+  tab.run_random_steps(60)
+  expect tab.count(css("#game")) == 1
+}

@@ -43,6 +43,12 @@ pub fn Camera.x_of(self, round: Round, hit: Hit) -> F64 {
   runner_x + F64(round.due(hit) - @time) * @speed(round)
 }
 
+// How much a narrow screen can enlarge the picture, and still show the runner and the cart.
+pub fn Camera.zoom(self, chase: Chase) -> F64 {
+  margins = if chase.cue == :escaped { 460.0 } else { 240.0 }
+  1200.0 / (@distance + margins)
+}
+
 pub fn Camera.has_stopped(self, chase: Chase) -> Bool {
   match chase.cue {
     :escaped => @time >= finale.starts(chase) - fall_ms

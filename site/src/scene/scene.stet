@@ -17,7 +17,13 @@ pub view Scene(chase: Chase, shot: Camera) {
   // The end of the quay slides in with the ground, and stops under the cart's wheel.
   live edge_x = @cart_x + F64(max(0, -@since_ending - camera.fall_ms)) * shot.speed(@round)
 
-  <svg class="scene" viewBox="0 0 1200 520" preserveAspectRatio="xMidYMax meet" aria-hidden="true">
+  <svg
+    class="scene"
+    viewBox="0 0 1200 520"
+    preserveAspectRatio="xMidYMax meet"
+    aria-hidden="true"
+    style.--zoom={shot.zoom(chase)}
+  >
     <Backdrop shot={shot}/>
     if chase.cue == :caught and @since_ending >= 0 {
       <Sunburst since={@since_ending} flare={@bounce}/>
