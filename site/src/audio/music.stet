@@ -51,5 +51,5 @@ fn cart(round: Round) -> List<Note> {
 // A whistle brings the runner in, a beat ahead. At a beat's distance the cart does that itself.
 fn whistle(round: Round) -> List<Note> {
   if round.gap == :one_beat { return [] }
-  [Note { at: round.echo_starts() - round.pace.ms(beat_ticks), voice: :whistle, volume: 22 }]
+  [Note { at: round.echo_starts() - round.pace.ms(beat_ticks), voice: :whistle, volume: 40 }]
 }

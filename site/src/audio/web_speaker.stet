@@ -59,7 +59,7 @@ fn build_rig() -> Rig {
 // do that too, but would delay the sound and flatten the climax.
 fn build_street(context: AudioContext) -> GainNode {
   headroom = 4.0
-  street = GainNode(context, gain: 0.5 / headroom)
+  street = GainNode(context, gain: 0.62 / headroom)
   walls = ConvolverNode(context, buffer: reverberation(context.sample_rate))
   walls_volume = GainNode(context, gain: 0.3)
   curve = List.filled_by(2001, i => 0.92 * (headroom * (F64(i) / 1000.0 - 1.0)).tanh())
