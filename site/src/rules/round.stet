@@ -64,6 +64,10 @@ pub fn Round.tap(edit self, foot: Foot, time: Int) -> Footfall {
     old @marks[i] != :owed or not @is_in_time(@phrase.hits[i], time)
   }
 
+  // A tap earns one step if it lands, and costs one stray if it strays.
+  claim @landed() == old @landed() + (if result is :landed(_, _) { 1 } else { 0 })
+  claim @strays == old @strays + (if result is :stray { 1 } else { 0 })
+
   index = @step_owed_at(time) else {
     if not @is_runners_turn(time) { return :free }
     @strays += 1
