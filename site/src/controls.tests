@@ -81,3 +81,10 @@ test "the help is read aloud with its keys, and closing it doesn't start a chase
   tab.press("space")
   expect tab.is_visible("Left foot")
 }
+
+test "choices still work when nothing can be saved" {
+  tab = open_game()
+  tab.set_storage_full(true)
+  tab.press("p")
+  expect tab.texts(css(".paces [aria-pressed=true] strong")) == ["Haraka"]
+}
