@@ -44,6 +44,15 @@ test "steps are judged by when a slow speaker is heard"
   expect last_said() == "Stumbled. Three bars."
 }
 
+test "a busy page judges a key by when it went down"
+    with test_tabs, Speaker = FakeSpeaker(busy: 160) {
+  tab = open_game()
+  tab.press("space")
+  steps = cart_strikes().size
+  echo(tab, lag: 160)
+  expect tab.texts(css("#score")) == ["{20 * steps}"]
+}
+
 test "a step appears under the cart as it sounds, and slides to the runner"
     with test_tabs, Speaker = FakeSpeaker() {
   tab = open_game()

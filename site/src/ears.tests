@@ -7,10 +7,11 @@ import ./rules/hearing { Clocks }
 // The music's clock differs from the page's, so that code which mixes them up fails.
 const music_ahead_ms = 5000
 
-pub type FakeSpeaker { latency: Int, opened: Moment }
+// `busy` is how long after an event the page gets round to reading the clocks.
+pub type FakeSpeaker { latency: Int, busy: Int, opened: Moment }
 
-pub fn FakeSpeaker.new(latency: Int = 0) -> FakeSpeaker {
-  FakeSpeaker { latency, opened: Clock.now() }
+pub fn FakeSpeaker.new(latency: Int = 0, busy: Int = 0) -> FakeSpeaker {
+  FakeSpeaker { latency, busy, opened: Clock.now() }
 }
 
 pub FakeSpeaker is Speaker {
@@ -20,7 +21,7 @@ pub FakeSpeaker is Speaker {
   fn say(self, _words: Str) {}
 
   fn clocks(self) -> Clocks? {
-    page_time = (Clock.now() - @opened).ms()
+    page_time = (Clock.now() - @opened).ms() + @busy
     Clocks { sent: page_time + music_ahead_ms, latency: @latency, page_time }
   }
 }

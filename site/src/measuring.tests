@@ -42,3 +42,19 @@ test "a check that's abandoned, or gets no taps, changes nothing" {
   expect last_said().contains("nothing has changed")
   expect tab.value("Extra milliseconds") == "0"
 }
+
+test "with the longest delay, the verdict still waits for the last step" {
+  tab = open_game()
+  tab.store(:local, "settings", `{"extra_delay": 500}`)
+  tab.press("space")
+  steps = ears.cart_strikes().size
+  echo(tab, lag: 620)
+  expect tab.name_of(test_tabs.css(".phrase.strong"))
+    == "Two bars, strong: {steps} of {steps} steps"
+
+  // This is when the next phrase's last step is heard to be due. Without the delay it would be
+  // over.
+  last = ears.cart_strikes().last() else panic("the cart is silent")
+  listen_until(last.at + 5120 + 500)
+  expect last_said() == "Gaining."
+}

@@ -25,7 +25,9 @@ pub fn from_cue(chase: Chase) -> List<Note> {
   }
 
   // The cue is always sounded.
-  claim any note in result { note.at == chase.cued and note.voice is :flute | :cups and note.volume >= 40 }
+  claim any note in result {
+    note.at == chase.cued and note.voice is :flute | :cups and note.volume >= 40
+  }
 
   (key, pace) = (chase.route.key, chase.route.pace)
   signal = cues.signal(chase.cue, key, pace, chase.cued)
