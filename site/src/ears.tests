@@ -2,6 +2,7 @@
 import test_tabs { BrowserTab, open_tab, wait }
 import ./audio/note { Note }
 import ./audio/speaker { Speaker }
+import ./audio/voices { Voice }
 import ./rules/hearing { Clocks }
 
 // The music's clock differs from the page's, so that code which mixes them up fails.
@@ -63,8 +64,14 @@ pub fn cart_strikes() -> List<Note> {
   last_music().filter(note => note.voice is :stones | :steps | :planks | :coconuts)
 }
 
+// The voices and pitches of the signal that opened the latest stretch of music.
+pub fn last_signal() -> List<(Voice, Int)> {
+  notes = last_music().filter(note => note.voice is :flute | :cups)
+  notes.map(note => (note.voice, note.pitch))
+}
+
 // The shaker gives the tempo, and the bell gives the gap.
-fn gap_by_ear() -> Int {
+pub fn gap_by_ear() -> Int {
   music = last_music()
   pulse = music.filter(note => note.voice == :shaker)
   beat = 2 * (pulse[1].at - pulse[0].at)
