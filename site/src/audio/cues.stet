@@ -18,6 +18,9 @@ table tune(cue: Cue) -> (Voice, List<Int>) {
   :escaped  => (:flute, [13, 11, 9, 8, 6, 4, 3, 1])
 }
 
+// No two cues share a tune.
+claim every a: Cue { every b: Cue { a == b or tune(a) != tune(b) } }
+
 pub fn signal(cue: Cue, key: Key, pace: Pace, at: Int) -> List<Note> {
   claim result.size > 0 and result[0].at == at and result[0].volume >= 40
 

@@ -1,5 +1,7 @@
-import ../rules/lead { Cue }
-import ../rules/runs { chase_after }
+import ../rules/lead { Cue, Verdict }
+import ../rules/pace { Pace }
+import ../rules/route { Seed }
+import ../rules/runs { chase_after, run_phrase }
 import ./voices { Voice }
 
 fn times_of(voice: Voice, chase: Chase) -> List<Int> {
@@ -46,6 +48,37 @@ test "no two cues sound alike, closer rises and further falls" {
   expect Set.of(tunes).size == Cue.all.size
   expect tunes[Int(Cue.closer)] == tunes[Int(Cue.closer)].sorted()
   expect tunes[Int(Cue.further)] == tunes[Int(Cue.further)].sorted().reversed()
+}
+
+type Misses = Int where 0 <= it <= 3
+data Attempt { misses: Misses, is_then_paused: Bool }
+
+fn signal_heard(chase: Chase) -> List<(Voice, Int)> {
+  notes = from_cue(chase).filter(note => note.voice is :flute | :cups)
+  notes.map(note => (note.voice, note.pitch))
+}
+
+test "in any chase, a signal means one thing, and three cups mean that the phrase counted" (
+  seed: Seed,
+  pace: Pace,
+  attempts: [Attempt; 15],
+) {
+  var chase = chase_after([], seed: seed, pace: pace)
+  var meanings = Map<List<(Voice, Int)>, Verdict>()
+  for attempt in attempts {
+    run_phrase(edit chase, attempt.misses)
+    if chase.is_over() { break }
+    if attempt.is_then_paused { chase.replay(chase.round.echo_starts()) }
+    signal = signal_heard(chase)
+    verdict = [Verdict.strong, :strong, :ragged, :stumble][attempt.misses]
+    expect meanings.get_or_insert(signal, verdict) == verdict
+
+    if signal.count(((voice, _)) => voice == :cups) == 3 {
+      var next = copy chase
+      run_phrase(edit next)
+      expect next.is_over() or next.round.gap.beats < chase.round.gap.beats
+    }
+  }
 }
 
 test "a catch has every part play the same notes at the same moments" {

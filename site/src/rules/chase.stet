@@ -25,6 +25,9 @@ pub type Chase {
   claim @round.gap == @lead.gap and @round.pace == @route.pace
   // A cue has at least three beats to itself before the cart's next phrase.
   claim @cue is :caught | :escaped or @cued + 3 * beat_ticks * @route.pace.tick_ms <= @round.starts
+  // While the chase goes on, the cue says how the last phrase went, even after a pause.
+  claim @cue is :caught | :escaped or @cue.tells() == @done.last()?.verdict()
+  claim if @cue == :gaining { @lead.is_gaining }
 
 pub fn Chase.new(take route: Route, earliest: Int) -> Chase {
   lead = Lead {}

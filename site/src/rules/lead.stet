@@ -12,6 +12,16 @@ pub type Verdict = strong | ragged | stumble
 // What the player is told between two phrases. Each has a sound of its own.
 pub type Cue = set_off | gaining | holding | closer | further | trailing | caught | escaped
 
+// How a player who hears a cue takes their last phrase to have gone.
+pub spec fn Cue.tells(self) -> Verdict? {
+  match self {
+    :gaining | :closer | :caught => some(:strong)
+    :holding => some(:ragged)
+    :further | :trailing => some(:stumble)
+    :set_off | :escaped => none
+  }
+}
+
 // `is_gaining` means that there has been a strong phrase at this gap, so another will close it.
 pub data Lead { gap: Gap = :two_bars, is_gaining: Bool = false }
 
@@ -30,6 +40,9 @@ table further(gap: Gap) -> Gap {
 // The last beat can only be closed on the quay, where the hill levels out. That gives a good runner
 // the whole round to play, and has the whole band there for the catch.
 pub fn Lead.after(self, verdict: Verdict, is_on_quay: Bool) -> (Lead, Cue) {
+  // The cue alone says how the phrase went.
+  claim result.1.tells() == verdict
+
   // The cue tells the truth about the gap, and the gap never changes without it.
   claim (result.1 == :closer) == (result.0.gap.beats < @gap.beats)
   claim (result.1 == :further) == (result.0.gap.beats > @gap.beats)
@@ -56,4 +69,11 @@ pub fn Lead.after(self, verdict: Verdict, is_on_quay: Bool) -> (Lead, Cue) {
     :strong if @gap == :one_beat => (Lead { gap: @gap }, :caught)
     :strong => (Lead { gap: closer(@gap) }, :closer)
   }
+}
+
+// Nobody is told that they're gaining by a phrase that doesn't count: one more strong phrase closes
+// the gap.
+pub proof fn gaining_counts(lead: Lead, verdict: Verdict, is_on_quay: Bool) {
+  spec first = lead.after(verdict, is_on_quay)
+  claim if first.1 == :gaining { first.0.after(:strong, is_on_quay).1 is :closer | :caught }
 }
