@@ -66,7 +66,7 @@ pub fn cart_strikes() -> List<Note> {
 
 // The voices and pitches of the signal that opened the latest stretch of music.
 pub fn last_signal() -> List<(Voice, Int)> {
-  notes = last_music().filter(note => note.voice is :flute | :cups)
+  notes = last_music().filter(note => note.voice is :flute | :cups | :trumpet)
   notes.map(note => (note.voice, note.pitch))
 }
 

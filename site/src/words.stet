@@ -31,12 +31,12 @@ pub const lessons: List<(Text, Text)> = [
 
 pub fn for_cue(chase: Chase) -> Text {
   gap = chase.lead.gap.words
-  was_strong = chase.done.last()?.verdict() == :strong
   news: Text = match chase.cue {
     :set_off => "Listen, then echo."
     :gaining if chase.lead.gap == :one_beat => "Reach for it!"
     :gaining => "Gaining."
-    :holding => if was_strong { "Stay with it." } else { "Ragged." }
+    :keeping_up => "Stay with it."
+    :ragged => "Ragged."
     :closer => "Closer! {gap}."
     :further => "Stumbled. {gap}."
     :trailing => "Still three bars."

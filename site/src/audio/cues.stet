@@ -8,18 +8,21 @@ import ./voices { Voice }
 
 // A tune rises for good news, and falls for bad. Its numbers are degrees of the scale.
 table tune(cue: Cue) -> (Voice, List<Int>) {
-  :set_off  => (:flute, [5, 8, 5, 8])
-  :gaining  => (:cups, [10, 13, 15])
-  :holding  => (:cups, [10])
-  :closer   => (:flute, [7, 8, 9, 10])
-  :further  => (:flute, [6, 4, 3, 1])
-  :trailing => (:flute, [1, 0])
-  :caught   => (:flute, [5, 6, 7, 8, 9, 10, 11, 12, 13, 15])
-  :escaped  => (:flute, [13, 11, 9, 8, 6, 4, 3, 1])
+  :set_off    => (:flute, [5, 8, 5, 8])
+  :gaining    => (:cups, [10, 13, 15])
+  :keeping_up => (:trumpet, [8, 10])
+  :ragged     => (:cups, [10])
+  :closer     => (:flute, [7, 8, 9, 10])
+  :further    => (:flute, [6, 4, 3, 1])
+  :trailing   => (:flute, [1, 0])
+  :caught     => (:flute, [5, 6, 7, 8, 9, 10, 11, 12, 13, 15])
+  :escaped    => (:flute, [13, 11, 9, 8, 6, 4, 3, 1])
 }
 
 // No two cues share a tune.
-claim every a: Cue { every b: Cue { a == b or tune(a) != tune(b) } }
+claim every a: Cue {
+  every b: Cue { a == b or tune(a) != tune(b) }
+}
 
 pub fn signal(cue: Cue, key: Key, pace: Pace, at: Int) -> List<Note> {
   claim result.size > 0 and result[0].at == at and result[0].volume >= 40

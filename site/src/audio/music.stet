@@ -24,9 +24,13 @@ pub fn from_cue(chase: Chase) -> List<Note> {
     }
   }
 
-  // The cue is always sounded.
+  // The cue is always sounded, with the whole of its own signal.
   claim any note in result {
-    note.at == chase.cued and note.voice is :flute | :cups and note.volume >= 40
+    note.at == chase.cued and note.voice is :flute | :cups | :trumpet and note.volume >= 40
+  }
+
+  claim every note in cues.signal(chase.cue, chase.route.key, chase.route.pace, chase.cued) {
+    result.has(note)
   }
 
   (key, pace) = (chase.route.key, chase.route.pace)

@@ -2,7 +2,7 @@ import ../rules/lead { Cue, Verdict }
 import ../rules/pace { Pace }
 import ../rules/route { Seed }
 import ../rules/runs { chase_after, run_phrase }
-import ./voices { Voice }
+import ./voices { Voice, hertz }
 
 fn times_of(voice: Voice, chase: Chase) -> List<Int> {
   from_cue(chase).filter(note => note.voice == voice).map(note => note.at)
@@ -50,11 +50,38 @@ test "no two cues sound alike, closer rises and further falls" {
   expect tunes[Int(Cue.further)] == tunes[Int(Cue.further)].sorted().reversed()
 }
 
+test "the trumpet rises from the fifth to the route's tonic, and is silent before the bell" (
+  seed: Seed,
+  pace: Pace,
+) {
+  chase = chase_after([0; 5], seed: seed, pace: pace)
+  call = from_cue(chase).filter(note => note.voice == :trumpet)
+  expect call.map(note => note.pitch - chase.route.key.tonic) == [19, 24]
+  for note in call {
+    seconds = note.voice.seconds * hertz(note.voice.root) / hertz(note.pitch)
+    expect 1000.0 * seconds < F64(times_of(:bell, chase)[0] - note.at)
+
+    // A step comes from one side.
+    expect note.pan == 0
+  }
+}
+
+test "the trumpet plays its one signal, and nothing for the cart, the band or the endings" {
+  for phrases in 0..=14 {
+    chase = chase_after(List.filled(phrases, 0))
+    expect times_of(:trumpet, chase).size == if 5 <= phrases <= 12 { 2 } else { 0 }
+  }
+
+  key = chase_after([]).route.key
+  expect Cue.all.filter(cue => cues.signal(cue, key, :run, 0).any(it => it.voice == :trumpet))
+    == [:keeping_up]
+}
+
 type Misses = Int where 0 <= it <= 3
 data Attempt { misses: Misses, is_then_paused: Bool }
 
 fn signal_heard(chase: Chase) -> List<(Voice, Int)> {
-  notes = from_cue(chase).filter(note => note.voice is :flute | :cups)
+  notes = from_cue(chase).filter(note => note.voice is :flute | :cups | :trumpet)
   notes.map(note => (note.voice, note.pitch))
 }
 

@@ -20,6 +20,7 @@ pub table Voice | root: Int | seconds: F64 {
   horn          | 45        | 3.0
   cups          | 84        | 0.7
   flute         | 76        | 0.5
+  trumpet       | 76        | 0.33
   bell          | 84        | 0.5
   whistle       | 60        | 0.14
   splash        | 60        | 1.8
@@ -82,6 +83,7 @@ fn sample_of(voice: Voice, root: F64, t: F64, noise: Noise) -> F64 {
     :flute => (
       sine(root, t) + 0.35 * sine(root * 2.0, t) + 0.2 * sine(root * 3.0, t) + 0.3 * noise.dull
     ) * swell(t, 0.02) * fade(t, 0.4)
+    :trumpet => reed(root, t) * swell(t, 0.02) * fade(t, 0.25)
     :bell => (ring(root * 2.0, t, 0.1) + 0.6 * ring(root * 3.01, t, 0.07)) * (1.4 + sine(38.0, t))
     :whistle => sine(1300.0 + 3200.0 * t, t) * swell(t, 0.008)
     :splash => (2.5 * noise.dull * fade(t, 0.45) + 0.4 * noise.bright * fade(t, 0.3)) * swell(

@@ -26,7 +26,8 @@ test "whatever the cart hits is loud within 5 ms, so that it marks a moment" {
 }
 
 test "the tuned voices are in tune" {
-  voice = each(Voice.stones, :steps, :planks, :coconuts, :marimba, :oud, :horn, :flute, :cups)
+  voice =
+    each(Voice.stones, :steps, :planks, :coconuts, :marimba, :oud, :horn, :flute, :cups, :trumpet)
   samples = voice.samples()
   for semitones in [-1, 1] {
     expect strength(samples, hertz(voice.root))

@@ -10,13 +10,22 @@ pub table Gap | beats: Int | words: Str {
 pub type Verdict = strong | ragged | stumble
 
 // What the player is told between two phrases. Each has a sound of its own.
-pub type Cue = set_off | gaining | holding | closer | further | trailing | caught | escaped
+pub type Cue =
+  | set_off
+  | gaining
+  | keeping_up
+  | ragged
+  | closer
+  | further
+  | trailing
+  | caught
+  | escaped
 
 // How a player who hears a cue takes their last phrase to have gone.
 pub spec fn Cue.tells(self) -> Verdict? {
   match self {
-    :gaining | :closer | :caught => some(:strong)
-    :holding => some(:ragged)
+    :gaining | :keeping_up | :closer | :caught => some(:strong)
+    :ragged => some(:ragged)
     :further | :trailing => some(:stumble)
     :set_off | :escaped => none
   }
@@ -63,8 +72,8 @@ pub fn Lead.after(self, verdict: Verdict, is_on_quay: Bool) -> (Lead, Cue) {
   match verdict {
     :stumble if @gap == :three_bars => (Lead { gap: @gap }, :trailing)
     :stumble => (Lead { gap: further(@gap) }, :further)
-    :ragged => (self, :holding)
-    :strong if @gap == :one_beat and not is_on_quay => (Lead { gap: @gap }, :holding)
+    :ragged => (self, :ragged)
+    :strong if @gap == :one_beat and not is_on_quay => (Lead { gap: @gap }, :keeping_up)
     :strong if not @is_gaining => (Lead { gap: @gap, is_gaining: true }, :gaining)
     :strong if @gap == :one_beat => (Lead { gap: @gap }, :caught)
     :strong => (Lead { gap: closer(@gap) }, :closer)

@@ -11,8 +11,9 @@ fn follow(verdicts: [Verdict], is_on_quay: Bool = false) -> List<(Int, Cue)> {
 }
 
 test "running well closes from two bars to one, and then to a beat" {
-  expect follow([:strong; 6])
-    == [(8, :gaining), (4, :closer), (4, :gaining), (1, :closer), (1, :holding), (1, :holding)]
+  expect follow([:strong; 6]) == [
+    (8, :gaining), (4, :closer), (4, :gaining), (1, :closer), (1, :keeping_up), (1, :keeping_up),
+  ]
 }
 
 test "the handle is caught on the quay" {
@@ -25,7 +26,7 @@ test "stumbles give the ground back a notch at a time" {
 }
 
 test "a ragged phrase keeps a gain in hand, and a stumble loses it" {
-  expect follow([:strong, :ragged, :strong]) == [(8, :gaining), (8, :holding), (4, :closer)]
+  expect follow([:strong, :ragged, :strong]) == [(8, :gaining), (8, :ragged), (4, :closer)]
   expect follow([:strong, :stumble, :strong, :strong])
     == [(8, :gaining), (12, :further), (12, :gaining), (8, :closer)]
 }
