@@ -82,6 +82,17 @@ test "the help is read aloud with its keys, and closing it doesn't start a chase
   expect tab.is_visible("Left foot")
 }
 
+test "the help explains the trumpet and the single cup, and reads them out if the guide is on" {
+  is_guided = each(true, false)
+  tab = open_game("/?route=42")
+  if not is_guided { tab.press("v") }
+  tab.press("h")
+  for meaning in ["trumpet notes mean a strong phrase a beat behind", "single cup means a ragged"] {
+    expect tab.has_text(css("#lessons"), meaning)
+    expect last_said().contains(meaning) == is_guided
+  }
+}
+
 test "choices still work when nothing can be saved" {
   tab = open_game()
   tab.set_storage_full(true)

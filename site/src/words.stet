@@ -19,9 +19,11 @@ pub const lessons: List<(Text, Text)> = [
   ),
   (
     "Hear where you are.",
-    "Between phrases, three brass cups mean that you're gaining. A rising flute means closer, and "
-      + "a falling one means a stumble. Then a bell rings once for each bar of the gap, or "
-      + "flutters for a beat.",
+    "Between phrases, three brass cups mean that you're gaining. A single cup means a ragged "
+      + "phrase: two slips, and no ground lost. Two rising trumpet notes mean a strong phrase a "
+      + "beat behind, which is as close as you can get before the quay. A rising flute means "
+      + "closer, and a falling one means a stumble. Then a bell rings once for each bar of the "
+      + "gap, or flutters for a beat.",
   ),
   (
     "Catch it on the quay.",
