@@ -128,3 +128,8 @@ test "only an escape ends in a splash" {
   expect times_of(:splash, chase_after([5; 16])).size == 1
   expect times_of(:splash, chase_after([0; 14])) == []
 }
+
+test "a chase lasts from just under two minutes to nearly four and a half" {
+  expect finale.ends(chase_after([0; 14], seed: 42, pace: :sprint)) / 1000 == 114
+  expect finale.ends(chase_after([5; 16], seed: 42, pace: :jog)) / 1000 == 261
+}
