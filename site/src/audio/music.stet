@@ -3,25 +3,28 @@
 import ../rules/chase { Chase }
 import ../rules/lead { Gap }
 import ../rules/pace { beat_ticks }
-import ../rules/round { Round }
+import ../rules/round { Round, true_length }
+import ../rules/route { Hit }
 import ./band
 import ./cues
 import ./finale
 import ./note { Note, cart_strike, voice_of }
 
+// The cart sounds a step loudly, on its own note and well to its own side, in the phrase's rhythm
+// and exactly one gap before it's due.
+pub spec fn is_call_for(note: Note, hit: Hit, round: Round) -> Bool {
+  note.voice == voice_of(hit.surface)
+    and note.pitch == hit.pitch
+    and note.volume >= 70
+    and (if hit.foot == :left { note.pan <= -50 } else { note.pan >= 50 })
+    and note.at + true_length(round.gap, round.pace) == round.true_time(hit)
+}
+
 // Everything from the chase's latest cue up to its next.
 pub fn from_cue(chase: Chase) -> List<Note> {
-  // Each step that's owed is first sounded by the cart: loudly, on its own note and its own side,
-  // after the cue and exactly one gap before it's due.
+  // Each step that's owed is first sounded by the cart, after the cue.
   claim chase.is_over() or every hit in chase.round.phrase.hits {
-    any note in result {
-      note.voice == voice_of(hit.surface)
-        and note.pitch == hit.pitch
-        and note.volume >= 70
-        and (note.pan < 0) == (hit.foot == :left)
-        and chase.cued < note.at
-        and note.at + chase.round.gap_ms() == chase.round.due(hit)
-    }
+    any note in result { is_call_for(note, hit, chase.round) and chase.cued < note.at }
   }
 
   // The cue is always sounded, with the whole of its own signal.
@@ -54,6 +57,11 @@ table cart_volume(gap: Gap) -> Int {
 }
 
 fn cart(round: Round) -> List<Note> {
+  claim result.size == round.phrase.hits.size
+  claim every hit in round.phrase.hits {
+    any note in result { is_call_for(note, hit, round) and round.starts <= note.at }
+  }
+
   round.phrase.hits.map(hit => cart_strike(hit, round.sounded(hit), cart_volume(round.gap)))
 }
 

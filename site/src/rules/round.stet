@@ -28,11 +28,38 @@ pub fn Round.new(take phrase: Phrase, pace: Pace, gap: Gap, starts: Int) -> Roun
   Round { phrase, pace, gap, starts, marks, strays: 0 }
 }
 
-pub fn Round.gap_ms(self) -> Int { @pace.ms(@gap.beats * beat_ticks) }
+// How long a gap of that name lasts, with two eighth notes to a beat and four beats to a bar. It
+// shares no sum with the code, so that a claim can hold the code to it.
+pub spec fn true_length(gap: Gap, pace: Pace) -> Int {
+  beat = 2 * pace.tick_ms
+  bar = 4 * beat
+  match gap {
+    :three_bars => 3 * bar
+    :two_bars => 2 * bar
+    :one_bar => bar
+    :one_beat => beat
+  }
+}
+
+// A step falls in the phrase's rhythm, one gap late.
+pub spec fn Round.true_time(self, hit: Hit) -> Int {
+  @starts + hit.tick * @pace.tick_ms + true_length(@gap, @pace)
+}
+
+pub fn Round.gap_ms(self) -> Int {
+  claim result == true_length(@gap, @pace)
+
+  @pace.ms(@gap.beats * beat_ticks)
+}
 
 // When the cart strikes a hit, and when the runner is due on the same spot.
 pub fn Round.sounded(self, hit: Hit) -> Int { @starts + @pace.ms(hit.tick) }
-pub fn Round.due(self, hit: Hit) -> Int { @sounded(hit) + @gap_ms() }
+
+pub fn Round.due(self, hit: Hit) -> Int {
+  claim result == @true_time(hit)
+
+  @sounded(hit) + @gap_ms()
+}
 
 // The runner's two bars. The verdict comes a beat and a half before their end.
 pub fn Round.echo_starts(self) -> Int { @starts + @gap_ms() }
@@ -44,6 +71,8 @@ pub fn Round.is_runners_turn(self, time: Int) -> Bool {
 }
 
 pub fn Round.is_in_time(self, hit: Hit, time: Int) -> Bool {
+  claim result == ((time - @true_time(hit)).abs() <= @pace.window_ms)
+
   // Even the earliest tap that counts comes after the cart was heard on that spot, and even the
   // latest comes before the verdict.
   claim if result { @sounded(hit) < time < @judged() }

@@ -33,6 +33,17 @@ test "a step counts up to the edge of its window, on either side" {
   expect outside.marks[0] == :owed and outside.strays == 1
 }
 
+test "each pace has its own beat and window, and a bar is four beats" {
+  (pace, beat_ms, window_ms) =
+    each((Pace.jog, 640, 140), (Pace.run, 560, 115), (Pace.sprint, 480, 95))
+  (gap, beats) = each((Gap.three_bars, 12), (Gap.two_bars, 8), (Gap.one_bar, 4), (Gap.one_beat, 1))
+  side = each(-1, 1)
+  edge = 1000 + beats * beat_ms + side * window_ms
+  var round = Round(five_steps(), pace, gap, 1000)
+  expect round.tap(:left, edge + side) == :stray
+  expect round.tap(:left, edge) is :landed(_, _)
+}
+
 test "tapping along with the cart earns nothing and costs nothing" {
   expect after_taps([(:left, 1000), (:right, 1560), (:left, 7000)]) == quick_round()
 }
