@@ -93,8 +93,29 @@ pub fn Round.tap(edit self, foot: Foot, time: Int) -> Footfall {
     old @marks[i] != :owed or not @is_in_time(@phrase.hits[i], time)
   }
 
-  // A tap earns one step if it lands, and costs one stray if it strays.
+  // A step lands if it's taken on its own foot, and at the gentle pace on either.
+  claim every i in 0..@marks.size {
+    hit = @phrase.hits[i]
+    if @marks[i] == old @marks[i] {
+      true
+    } else if foot == hit.foot or @pace == :jog {
+      @marks[i] is :landed(off) and off == time - @true_time(hit) and result == :landed(hit, off)
+    } else {
+      @marks[i] == :wrong_foot and result == :wrong_foot
+    }
+  }
+
+  // Any other tap is an extra one, from a tick before the runner's turn until a tick after its last
+  // possible step.
+  spec into_turn = time - old (@starts + true_length(@gap, @pace))
+  claim if result is :stray | :free {
+    (result == :stray) == (-@pace.tick_ms <= into_turn < 13 * @pace.tick_ms)
+  }
+
+  // A tap counts once: as a step that landed, a wrong foot or a stray.
   claim @landed() == old @landed() + (if result is :landed(_, _) { 1 } else { 0 })
+  claim @marked(:wrong_foot)
+    == old @marked(:wrong_foot) + (if result is :wrong_foot { 1 } else { 0 })
   claim @strays == old @strays + (if result is :stray { 1 } else { 0 })
 
   index = @step_owed_at(time) else {
@@ -126,13 +147,21 @@ pub fn is_sweet(off_ms: Int) -> Bool { off_ms.abs() <= sweet_ms }
 
 pub fn Round.landed(self) -> Int { @marks.count(mark => mark is :landed(_)) }
 
+spec fn Round.marked(self, kind: Mark) -> Int { @marks.count(mark => mark == kind) }
+
 // A badly timed tap is both a stray and a miss, but it's only one slip.
 pub fn Round.slips(self) -> Int {
+  claim result == @marked(:wrong_foot) + max(@marked(:owed), @strays)
+
   missed = @marks.count(mark => mark == :owed)
   @marks.size - @landed() + max(0, @strays - missed)
 }
 
 pub fn Round.verdict(self) -> Verdict {
+  // One slip or none is strong, two are ragged, and more are a stumble.
+  spec slipped = @marked(:wrong_foot) + max(@marked(:owed), @strays)
+  claim (result == :strong) == (slipped < 2) and (result == :stumble) == (slipped > 2)
+
   // A faithful echo is always rewarded, and standing still or drumming on the keys never is.
   claim if @landed() == @marks.size and @strays == 0 { result == :strong }
   claim if @landed() == 0 or @strays >= 3 { result == :stumble }
@@ -149,7 +178,24 @@ table step_points(gap: Gap) -> Int {
   :one_beat   => 40
 }
 
+// A step that lands scores 5, 10, 20 or 40 as the gap closes, and double within 45 ms.
+spec fn worth(mark: Mark, gap: Gap) -> Int {
+  plain = match gap {
+    :three_bars => 5
+    :two_bars => 10
+    :one_bar => 20
+    :one_beat => 40
+  }
+
+  match mark {
+    :landed(off_ms) => if -45 <= off_ms <= 45 { 2 * plain } else { plain }
+    :owed | :wrong_foot => 0
+  }
+}
+
 pub fn Round.points(self) -> Int {
+  claim result == @marks.sum(mark => worth(mark, @gap))
+
   sweet = @marks.count(mark => mark is :landed(off_ms) and is_sweet(off_ms))
   (@landed() + sweet) * step_points(@gap)
 }
