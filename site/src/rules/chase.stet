@@ -23,6 +23,12 @@ pub type Chase {
   pub readonly round: Round,
 }
   claim @round.gap == @lead.gap and @round.pace == @route.pace
+  // The route's phrases are run in order, with none skipped or counted twice.
+  claim @done.size <= @route.phrases.size
+  claim every i in 0..@done.size { @done[i].phrase == @route.phrases[i] }
+  claim @cue is :caught | :escaped or @route.phrases.get(@done.size) == @round.phrase
+  // The cart escapes only once there's no phrase left to run.
+  claim if @cue == :escaped { @done.size == @route.phrases.size }
   // A cue has at least three beats to itself before the cart's next phrase.
   claim @cue is :caught | :escaped or @cued + 3 * beat_ticks * @route.pace.tick_ms <= @round.starts
   // While the chase goes on, the cue says how the last phrase went, even after a pause.
@@ -30,6 +36,10 @@ pub type Chase {
   claim if @cue == :gaining { @lead.is_gaining }
 
 pub fn Chase.new(take route: Route, earliest: Int) -> Chase {
+  claim result.route == route and result.done.is_empty() and result.round.is_fresh()
+  claim result.round.gap == :two_bars and not result.lead.is_gaining
+  claim result.cue == :set_off and result.cued == earliest
+
   lead = Lead {}
   round = Round(route.phrases[0], route.pace, lead.gap, earliest + route.pace.ms(2 * bar_ticks))
   Chase { route, done: [], lead, cue: :set_off, cued: earliest, round }
@@ -40,6 +50,15 @@ pub fn Chase.is_over(self) -> Bool { @cue is :caught | :escaped }
 pub fn Chase.tap(edit self, foot: Foot, heard: Int) -> Footfall {
   claim identical(self, Chase { ..old self, round: @round })
 
+  // A tap never moves a step, and once the chase is over it does nothing.
+  claim @round.starts == old @round.starts
+  claim if @is_over() { identical(self, old self) }
+
+  // Until then, the round gets the tap once, and just as it was made.
+  claim if not @is_over() {
+    Round.tap.calls.size == 1 and Round.tap(_, foot, heard) returned result
+  }
+
   if @is_over() { :free } else { @round.tap(foot, heard) }
 }
 
@@ -47,7 +66,23 @@ pub fn Chase.tap(edit self, foot: Foot, heard: Int) -> Footfall {
 // did, in which case there's new music to play.
 pub fn Chase.advance(edit self, heard: Int, earliest: Int) -> Bool {
   claim result == (not old @is_over() and heard >= old @round.judged())
-  claim if not result { identical(self, old self) }
+  claim if result { @route == old @route } else { identical(self, old self) }
+
+  // The phrase is kept as it was run, and the next starts with a clean slate.
+  claim if result { @done == old @done + [old @round] }
+  claim if result and not @is_over() { @round.is_fresh() }
+
+  // The lead follows its rule, unless the route has run out without a catch.
+  claim if result {
+    earned = (old @lead).after(old @round.verdict(), old @round.phrase.district == :quay)
+    if earned.1 == :caught {
+      @cue == :caught
+    } else if @done.size == @route.phrases.size {
+      @cue == :escaped
+    } else {
+      (@lead, @cue) == earned
+    }
+  }
 
   // The cue follows the runner's phrase, and is never too late to play, however the page stalls.
   claim if result { @cued >= old @round.ends() and @cued >= earliest }
@@ -97,7 +132,7 @@ fn rest_ticks(finished: Round, is_corner: Bool) -> Int {
 pub fn Chase.replay(edit self, earliest: Int) {
   require not @is_over()
   claim identical(self, Chase { ..old self, cued: earliest, round: @round })
-  claim @round.phrase == old @round.phrase
+  claim @round.phrase == old @round.phrase and @round.is_fresh()
 
   @cued = earliest
   @round = Round(@round.phrase, @route.pace, @lead.gap, earliest + @route.pace.ms(2 * bar_ticks))
@@ -107,6 +142,11 @@ pub fn Chase.replay(edit self, earliest: Int) {
 pub fn Chase.is_at_corner(self) -> Bool { @done.last()?.phrase.district != @round.phrase.district }
 
 pub fn Chase.score(self) -> Int {
+  // Each phrase counts once. A catch adds 2,000, and 1,000 for each phrase to spare.
+  spec under_way = if @is_over() { 0 } else { @round.points() }
+  spec bonus = if @cue == :caught { 2000 + 1000 * (@route.phrases.size - @done.size) } else { 0 }
+  claim result == @done.sum(round => round.points()) + under_way + bonus
+
   so_far = @done.sum(round => round.points())
   match @cue {
     :caught => so_far + catch_points + spare_phrase_points * (@route.phrases.size - @done.size)

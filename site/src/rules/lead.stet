@@ -56,6 +56,9 @@ pub fn Lead.after(self, verdict: Verdict, is_on_quay: Bool) -> (Lead, Cue) {
   claim (result.1 == :closer) == (result.0.gap.beats < @gap.beats)
   claim (result.1 == :further) == (result.0.gap.beats > @gap.beats)
 
+  // The gap moves by one notch at most.
+  claim (Int(result.0.gap) - Int(@gap)).abs() <= 1
+
   // A stumble loses ground unless there's none left to lose, and nothing else does.
   claim (result.1 == :further) == (verdict == :stumble and @gap != :three_bars)
 

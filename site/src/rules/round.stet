@@ -28,6 +28,11 @@ pub fn Round.new(take phrase: Phrase, pace: Pace, gap: Gap, starts: Int) -> Roun
   Round { phrase, pace, gap, starts, marks, strays: 0 }
 }
 
+// Every step is still owed, and nothing counts against the runner.
+pub spec fn Round.is_fresh(self) -> Bool {
+  @strays == 0 and every mark in @marks { mark == :owed }
+}
+
 // How long a gap of that name lasts, with two eighth notes to a beat and four beats to a bar. It
 // shares no sum with the code, so that a claim can hold the code to it.
 pub spec fn true_length(gap: Gap, pace: Pace) -> Int {
@@ -117,6 +122,9 @@ pub fn Round.tap(edit self, foot: Foot, time: Int) -> Footfall {
   claim @marked(:wrong_foot)
     == old @marked(:wrong_foot) + (if result is :wrong_foot { 1 } else { 0 })
   claim @strays == old @strays + (if result is :stray { 1 } else { 0 })
+
+  // No tap takes away points that have been earned.
+  claim @marks.sum(mark => worth(mark, @gap)) >= old @marks.sum(mark => worth(mark, @gap))
 
   index = @step_owed_at(time) else {
     if not @is_runners_turn(time) { return :free }
