@@ -27,6 +27,25 @@ claim every a: Cue {
 pub fn signal(cue: Cue, key: Key, pace: Pace, at: Int) -> List<Note> {
   claim result.size > 0 and result[0].at == at and result[0].volume >= 40
 
+  // The notes are the cue's tune in the route's key. Each has half a tick to itself, and is heard.
+  claim result.size == tune(cue).1.size
+  claim every i in 0..result.size {
+    result[i].voice == tune(cue).0
+      and result[i].pitch == key.pitch(tune(cue).1[i])
+      and 2 * (result[i].at - at) == i * pace.tick_ms
+      and result[i].volume >= 40
+      and (result[i].held_ms is none or result[i].held_ms == pace.tick_ms / 2)
+  }
+
+  // Good news rises all the way, and bad news falls.
+  claim if cue.tells() == :strong {
+    result.size > 1 and every i in 1..result.size { rises_at(result, i) }
+  }
+
+  claim if cue.tells() == :stumble {
+    result.size > 1 and every i in 1..result.size { result[i].pitch < result[i - 1].pitch }
+  }
+
   (voice, degrees) = tune(cue)
   List.filled_by(degrees.size, i => Note {
     at: at + pace.ms(i) / 2,
@@ -35,6 +54,24 @@ pub fn signal(cue: Cue, key: Key, pace: Pace, at: Int) -> List<Note> {
     volume: 40,
     held_ms: if i + 1 < degrees.size { some(pace.tick_ms / 2) } else { none },
   })
+}
+
+spec fn rises_at(notes: [Note], i: Int) -> Bool { notes[i].pitch > notes[i - 1].pitch }
+
+// A player can tell any two cues apart by the instrument, the number of notes or where they rise.
+// That takes no ear for intervals, and holds from one route and pace to another.
+pub proof fn signals_differ(
+  cues: (Cue, Cue),
+  keys: (Key, Key),
+  paces: (Pace, Pace),
+  times: (Int, Int),
+) {
+  spec a = signal(cues.0, keys.0, paces.0, times.0)
+  spec b = signal(cues.1, keys.1, paces.1, times.1)
+  claim cues.0 == cues.1
+    or a[0].voice != b[0].voice
+    or a.size != b.size
+    or any i in 1..a.size { rises_at(a, i) != rises_at(b, i) }
 }
 
 // A bicycle bell follows the signal, and rings once for each bar of the gap. For a single beat it

@@ -24,8 +24,10 @@ pub data Hit { tick: Tick, foot: Foot, surface: Surface, pitch: Int }
 // Two bars of one street. The ground plays the first, and the jolted coconuts play the second.
 pub data Phrase { district: District, street: Text, hits: List<Hit> } where hits.size >= 5
 
-// The scales have five notes, so that a tune agrees with its own echo at any distance.
+// The scales have five notes, so that a tune agrees with its own echo at any distance. They
+// climb from the tonic within one octave, so a higher degree is always a higher note.
 pub data Key { tonic: Int, scale: List<Int> }
+  where scale.size == 5 and scale[0] == 0 and 0 < scale[1] < scale[2] < scale[3] < scale[4] < 12
 
 pub data Route { seed: Seed, pace: Pace, key: Key, phrases: List<Phrase> } where phrases.size > 0
 
