@@ -32,16 +32,32 @@ const parts: List<Part> = [
   Part { joins: :quay, voice: :bass_drum, bar: "....6.......6.4.", volume: 34 },
 ]
 
+pub spec fn is_in_band(note: Note) -> Bool {
+  note.voice is :shaker | :bass_drum | :hand_drum | :oud | :horn
+    and note.volume <= 40
+    and note.pan.abs() <= 25
+}
+
 // Plays from the round's cue to its end, where the next round's accompaniment takes over.
 pub fn accompany(round: Round, key: Key, cued: Int) -> List<Note> {
+  claim every note in result { is_in_band(note) }
+
   playing = parts.filter(part => Int(part.joins) <= Int(round.phrase.district))
   playing.flat_map(part => repeat(part, round, key, cued)) + horns(round, key)
 }
 
+spec fn is_from(part: Part, note: Note) -> Bool {
+  note.voice == part.voice and note.volume <= max(0, part.volume) and note.pan == 0
+}
+
 fn repeat(part: Part, round: Round, key: Key, cued: Int) -> List<Note> {
+  claim every note in result { is_from(part, note) }
+
   half_tick = round.pace.tick_ms / 2
   var notes = List<Note>()
   for slot in (cued - round.starts) / half_tick..(round.ends() - round.starts) / half_tick {
+    invariant every note in notes { is_from(part, note) }
+
     place = slot.floor_mod(2 * bar_ticks)
     force = part.bar[place].to_digit(10) else continue
     played = part.bar.bytes[..place].count(letter => letter != '.')

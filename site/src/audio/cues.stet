@@ -74,9 +74,31 @@ pub proof fn signals_differ(
     or any i in 1..a.size { rises_at(a, i) != rises_at(b, i) }
 }
 
+// The gap that a player takes some rings to mean. They count rings that are well apart, and hear
+// ones that run together as a flutter.
+pub spec fn gap_rung(rings: [Note]) -> Gap? {
+  if any ring in rings { ring.volume < 15 } { return none }
+  if rings.size > 1 and every i in 1..rings.size { 30 < rings[i].at - rings[i - 1].at < 100 } {
+    return some(:one_beat)
+  }
+
+  if any i in 1..rings.size { rings[i].at - rings[i - 1].at < 200 } { return none }
+  match rings.size {
+    1 => some(:one_bar)
+    2 => some(:two_bars)
+    3 => some(:three_bars)
+    else => none
+  }
+}
+
 // A bicycle bell follows the signal, and rings once for each bar of the gap. For a single beat it
 // gives one quick, high flutter.
 pub fn bell(gap: Gap, key: Key, pace: Pace, cued: Int) -> List<Note> {
+  claim gap_rung(result) == gap
+  claim every note in result {
+    note.voice == :bell and cued + 2 * pace.tick_ms <= note.at <= cued + 4 * pace.tick_ms
+  }
+
   ring = Note { at: cued + pace.ms(2), voice: :bell, pitch: key.pitch(10), volume: 32 }
   if gap == :one_beat {
     return List.filled_by(3, i => Note {

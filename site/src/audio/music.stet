@@ -20,6 +20,10 @@ pub spec fn is_call_for(note: Note, hit: Hit, round: Round) -> Bool {
     and note.at + true_length(round.gap, round.pace) == round.true_time(hit)
 }
 
+spec fn is_knock(note: Note) -> Bool { note.voice is :stones | :steps | :planks | :coconuts }
+spec fn is_signal(note: Note) -> Bool { note.voice is :flute | :cups | :trumpet }
+spec fn is_ring(note: Note) -> Bool { note.voice == :bell }
+
 // Everything from the chase's latest cue up to its next.
 pub fn from_cue(chase: Chase) -> List<Note> {
   // Each step that's owed is first sounded by the cart, after the cue.
@@ -32,21 +36,52 @@ pub fn from_cue(chase: Chase) -> List<Note> {
     note.at == chase.cued and note.voice is :flute | :cups | :trumpet and note.volume >= 40
   }
 
-  claim every note in cues.signal(chase.cue, chase.route.key, chase.route.pace, chase.cued) {
-    result.has(note)
+  spec own_signal = cues.signal(chase.cue, chase.route.key, chase.route.pace, chase.cued)
+  claim every note in own_signal { result.has(note) }
+
+  // Until the ending, nothing else can be taken for the cart, the signal or the bell, and the bell
+  // rings the gap by which the steps are judged.
+  claim chase.is_over() or result.filter(is_knock).size == chase.round.phrase.hits.size
+  claim chase.is_over() or result.filter(is_signal) == own_signal
+  claim chase.is_over() or cues.gap_rung(result.filter(is_ring)) == chase.round.gap
+
+  // The whole cue has been struck a beat before the cart starts.
+  claim chase.is_over() or every note in result {
+    if is_signal(note) or is_ring(note) {
+      chase.cued <= note.at <= chase.round.starts - 2 * chase.route.pace.tick_ms
+    }
   }
 
   (key, pace) = (chase.route.key, chase.route.pace)
   signal = cues.signal(chase.cue, key, pace, chase.cued)
-  match chase.cue {
-    :caught => signal + finale.unison(chase)
-    :escaped => signal + finale.splash(chase)
-    else => cart(chase.round)
-      + signal
-      + cues.bell(chase.round.gap, key, pace, chase.cued)
-      + whistle(chase.round)
-      + band.accompany(chase.round, key, chase.cued)
-  }
+  if chase.cue == :caught { return signal + finale.unison(chase) }
+  if chase.cue == :escaped { return signal + finale.splash(chase) }
+
+  knocks = cart(chase.round)
+  rings = cues.bell(chase.round.gap, key, pace, chase.cued)
+  backing = whistle(chase.round) + band.accompany(chase.round, key, chase.cued)
+  proof parts_are_distinct(knocks, signal, rings, backing)
+  knocks + signal + rings + backing
+}
+
+// Each part can be picked out of the music by its instruments.
+proof fn parts_are_distinct(knocks: [Note], signal: [Note], rings: [Note], backing: [Note]) {
+  require knocks.all(is_knock) and signal.all(is_signal) and rings.all(is_ring)
+  require every note in backing { not (is_knock(note) or is_signal(note) or is_ring(note)) }
+
+  spec music = knocks + signal + rings + backing
+  claim music.filter(is_knock) == knocks
+  claim music.filter(is_signal) == signal
+  claim music.filter(is_ring) == rings
+
+  filter_all(signal, is_signal)
+  filter_none(knocks, is_signal)
+  filter_none(rings, is_signal)
+  filter_none(backing, is_signal)
+  filter_all(rings, is_ring)
+  filter_none(knocks, is_ring)
+  filter_none(signal, is_ring)
+  filter_none(backing, is_ring)
 }
 
 table cart_volume(gap: Gap) -> Int {
@@ -57,7 +92,7 @@ table cart_volume(gap: Gap) -> Int {
 }
 
 fn cart(round: Round) -> List<Note> {
-  claim result.size == round.phrase.hits.size
+  claim result.size == round.phrase.hits.size and result.all(is_knock)
   claim every hit in round.phrase.hits {
     any note in result { is_call_for(note, hit, round) and round.starts <= note.at }
   }
@@ -67,6 +102,12 @@ fn cart(round: Round) -> List<Note> {
 
 // A whistle brings the runner in, a beat ahead. At a beat's distance the cart does that itself.
 fn whistle(round: Round) -> List<Note> {
+  claim result.size == if round.gap == :one_beat { 0 } else { 1 }
+  claim every note in result {
+    note.at + true_length(:one_beat, round.pace)
+      == round.starts + true_length(round.gap, round.pace)
+  }
+
   if round.gap == :one_beat { return [] }
   [Note { at: round.echo_starts() - round.pace.ms(beat_ticks), voice: :whistle, volume: 40 }]
 }
