@@ -33,6 +33,22 @@ test "the cart can be caught by ear alone" with test_tabs, Speaker = FakeSpeaker
   expect tab.texts(css(".best")) == ["Best {points}"] and tab.has_text("Haraka", "Best")
 }
 
+test "the cart can be caught on one speaker, with only the pitch to tell the feet apart"
+    with test_tabs, Speaker = FakeSpeaker() {
+  set_time_limit(120s)
+  tab = open_game()
+  for key in ["l", "v", "p", "p", "space"] { tab.press(key) }
+  var steps = 0
+  for _ in 0..14 {
+    steps += cart_strikes().size
+    echo(tab, is_mono: true)
+  }
+
+  expect tab.texts(css("#caption")) == ["Caught it!"]
+  tab.press("escape")
+  expect tab.texts(css("#caption"))[0].starts_with("{steps} of {steps} steps")
+}
+
 test "steps are judged by when a slow speaker is heard"
     with test_tabs, Speaker = FakeSpeaker(latency: 140) {
   tab = open_game()

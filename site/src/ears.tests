@@ -1,6 +1,7 @@
 // A speaker that tests can listen to, and a player who knows nothing but what it has played.
 import test_tabs { BrowserTab, open_tab, wait }
 import ./audio/note { Note }
+import ./audio/pitches { pitch_heard }
 import ./audio/speaker { Speaker }
 import ./audio/voices { Voice }
 import ./rules/hearing { Clocks }
@@ -80,15 +81,30 @@ pub fn gap_by_ear() -> Int {
   if is_flutter { beat } else { 4 * beat * rings.size }
 }
 
+// On one speaker a knock has no side. It's for the left foot if it's within a fourth of the lowest.
+fn lefts_by_pitch(strikes: [Note]) -> List<Bool> {
+  heard = strikes.map(note => pitch_heard(note.voice) + note.pitch - note.voice.root)
+  lowest = heard.min() else panic("the cart is silent")
+  heard.map(pitch => pitch <= lowest + 5)
+}
+
 // Echoes the cart's latest phrase, apart from its last `misses` steps, and waits for the verdict.
 // Each tap comes `lag` milliseconds later than the music was sent.
-pub fn echo(tab: BrowserTab, misses: Int = 0, lag: Int = 0, left: Str = "f", right: Str = "j") {
+pub fn echo(
+  tab: BrowserTab,
+  misses: Int = 0,
+  lag: Int = 0,
+  left: Str = "f",
+  right: Str = "j",
+  is_mono: Bool = false,
+) {
   strikes = cart_strikes()
   gap = gap_by_ear()
+  lefts = if is_mono { lefts_by_pitch(strikes) } else { strikes.map(note => note.pan < 0) }
   for i, strike in strikes {
     wait_until(strike.at + gap + lag)
     if i < strikes.size - misses {
-      tab.press(if strike.pan < 0 { left } else { right })
+      tab.press(if lefts[i] { left } else { right })
     }
   }
 

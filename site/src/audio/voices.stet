@@ -58,8 +58,9 @@ fn sample_of(voice: Voice, root: F64, t: F64, noise: Noise) -> F64 {
     :stones => clack(root, t, noise)
       + 0.4 * clack(root, t - 6.0 / root, noise)
       + 0.2 * clack(root, t - 11.0 / root, noise)
-    :steps =>
-      skin(root / 2.0, t, 0.09) + 0.7 * ring(root, t, 0.07) + 1.2 * noise.dull * fade(t, 0.015)
+    // The thump is brief. If it rang on, the note would seem an octave lower, and a right foot
+    // would sound like a left.
+    :steps => skin(root / 2.0, t, 0.02) + ring(root, t, 0.1) + 1.2 * noise.dull * fade(t, 0.015)
     :planks => ring(root, t, 0.07)
       + 0.6 * ring(root * 2.0, t, 0.04)
       + 0.4 * ring(root * 3.9, t, 0.025)

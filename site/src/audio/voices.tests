@@ -1,3 +1,5 @@
+import ./pitches { pitch_heard }
+
 // How much of one frequency there is in a sound's first fifth of a second.
 fn strength(samples: [F32], frequency: F64) -> F64 {
   var across = 0.0, up = 0.0
@@ -33,4 +35,9 @@ test "the tuned voices are in tune" {
     expect strength(samples, hertz(voice.root))
       > 2.0 * strength(samples, hertz(voice.root + semitones))
   }
+}
+
+test "whatever the cart hits is heard in its written octave, since pitch tells the feet apart" {
+  voice = each(Voice.stones, :steps, :planks, :coconuts, :marimba)
+  expect pitch_heard(voice) == voice.root
 }
