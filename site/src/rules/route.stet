@@ -25,9 +25,13 @@ pub data Hit { tick: Tick, foot: Foot, surface: Surface, pitch: Int }
 pub data Phrase { district: District, street: Text, hits: List<Hit> } where hits.size >= 5
 
 // The scales have five notes, so that a tune agrees with its own echo at any distance. They
-// climb from the tonic within one octave, so a higher degree is always a higher note.
+// climb from the tonic within one octave, so a higher degree is always a higher note. The first
+// three, which are the left foot's, lie within a fourth.
 pub data Key { tonic: Int, scale: List<Int> }
-  where scale.size == 5 and scale[0] == 0 and 0 < scale[1] < scale[2] < scale[3] < scale[4] < 12
+  where scale.size == 5
+    and scale[0] == 0
+    and 0 < scale[1] < scale[2] < scale[3] < scale[4] < 12
+    and scale[2] <= 5
 
 pub data Route { seed: Seed, pace: Pace, key: Key, phrases: List<Phrase> } where phrases.size > 0
 
@@ -54,13 +58,33 @@ pub fn Key.pitch(self, degree: Int) -> Int {
   @tonic + 12 * degree.floor_div(5) + @scale[degree.floor_mod(5)]
 }
 
+// A left foot is within a fourth of the tonic, and a right foot is an octave above it or more. So
+// there's always a fifth between the highest left and the lowest right.
+spec fn is_in_register(hit: Hit, key: Key) -> Bool {
+  above_tonic = hit.pitch - key.tonic
+  if hit.foot == :left { 0 <= above_tonic <= 5 } else { above_tonic >= 12 }
+}
+
 pub fn compose(seed: Seed, pace: Pace) -> Route {
+  claim result.seed == seed and result.pace == pace
+  claim every phrase in result.phrases {
+    every hit in phrase.hits { is_in_register(hit, result.key) }
+  }
+
   var rng = random.new(seed)
   key = Key { tonic: 53 + rng.below(5), scale: pick(edit rng, scales) }
   names = District.all.map(district => pick(edit rng, street_names(district)))
   var phrases = List<Phrase>()
   for index, district in District.all {
+    invariant every phrase in phrases {
+      every hit in phrase.hits { is_in_register(hit, key) }
+    }
+
     for hits in street_tunes(edit rng, district, pace, key) {
+      invariant every phrase in phrases {
+        every hit in phrase.hits { is_in_register(hit, key) }
+      }
+
       phrases.push(Phrase { district, street: names[index], hits })
     }
   }
@@ -71,6 +95,10 @@ pub fn compose(seed: Seed, pace: Pace) -> Route {
 // Every phrase of a street opens with the same bar. A runner who is a beat behind has no time to
 // memorize, and needs to know roughly what's coming.
 fn street_tunes(edit rng: Rng, district: District, pace: Pace, key: Key) -> List<List<Hit>> {
+  claim every hits in result {
+    every hit in hits { is_in_register(hit, key) }
+  }
+
   difficulty = Int(pace) + (if district is :tusks | :market { 0 } else { 1 })
   ground = pick(edit rng, grounds(district))
   rhythm = pick(edit rng, openings[difficulty])
@@ -82,6 +110,8 @@ fn street_tunes(edit rng: Rng, district: District, pace: Pace, key: Key) -> List
 // The left foot has the scale's three lowest notes and the right has the octave above, so that the
 // two can be told apart on a single speaker.
 fn tune(edit rng: Rng, rhythm: Str, first_tick: Int, surface: Surface, key: Key) -> List<Hit> {
+  claim every hit in result { is_in_register(hit, key) }
+
   var hits = List<Hit>()
   for index, letter in rhythm.bytes {
     if letter == '.' { continue }

@@ -32,3 +32,20 @@ test "degrees wrap round the octave in both directions" {
   key = Key { tonic: 55, scale: [0, 2, 4, 7, 9] }
   expect [-5, -2, 0, 3, 5, 7].map(degree => key.pitch(degree)) == [43, 50, 55, 62, 67, 71]
 }
+
+test "every route that can be chosen is fair to run" {
+  set_time_limit(120s)
+  pace = each(Pace.jog, Pace.run, Pace.sprint)
+  for seed in 1..=9999 {
+    for phrase in compose(seed, pace).phrases {
+      hits = phrase.hits
+      for i in 1..hits.size { expect hits[i - 1].tick < hits[i].tick }
+
+      // With both feet in it, a phrase shows what's low and what's high.
+      expect hits.any(hit => hit.foot == :left) and hits.any(hit => hit.foot == :right)
+
+      // Running a phrase perfectly is worth less than having it to spare.
+      expect 80 * hits.size < 1000
+    }
+  }
+}
