@@ -9,10 +9,30 @@ import ./panels/help { Help }
 import ./panels/menu { Menu, Title }
 import ./panels/results { Outcome, Results }
 import ./panels/running { Figures, Paused, Running }
+import ./rules/chase { Chase }
+import ./rules/hearing { Clocks }
 import ./scene/scene { Scene }
 import ./settings
 
 with Speaker = WebSpeaker {}
+
+// No handler judges a tap or a phrase by a raw clock, or lines up music at a time of its own.
+claim before Chase.tap(_, _, heard) { Clocks.heard_at returned heard }
+
+claim before Chase.advance(_, heard, earliest) {
+  Clocks.heard_at returned heard and Clocks.earliest returned earliest
+}
+
+claim before Chase.replay(_, earliest) { Clocks.earliest returned earliest }
+
+// A hush drops notes whose steps would still be owed, so it's kept for starting and stopping.
+claim never uses Speaker.hush except [
+  game.start,
+  game.pause,
+  game.resume,
+  game.show_menu,
+  game.measure_delay,
+]
 
 // As an application, the game is given the letter keys that a screen reader would otherwise take.
 view Page() {

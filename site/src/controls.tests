@@ -99,3 +99,18 @@ test "choices still work when nothing can be saved" {
   tab.press("p")
   expect tab.texts(css(".paces [aria-pressed=true] strong")) == ["Haraka"]
 }
+
+test "the guide and the lights answer aloud, both ways" {
+  tab = open_game()
+  for key in ["l", "l", "v", "v"] { tab.press(key) }
+  expect Speaker.say.calls.map(call => call.args.words)
+    == ["Lights out.", "Lights on.", "Spoken guide off.", "Spoken guide on."]
+}
+
+test "a browser that can't make sound says so, and starts no chase" {
+  tab = open_game()
+  Speaker.clocks.answer_next(none)
+  tab.press("space")
+  expect last_said() == "This browser can't make sound, and the game needs it."
+  expect tab.is_visible("Run after it") and Speaker.play.calls.is_empty()
+}

@@ -71,6 +71,9 @@ pub fn pause() {
 }
 
 pub fn resume() {
+  claim after Chase.replay(_, _) returned _ { music.from_cue called }
+  claim after music.from_cue(_) returned notes { Speaker.play(notes) called }
+
   clocks = quiet_speaker() else return
   @chase.replay(clocks.earliest())
   @shot.time = heard_now(clocks)
@@ -97,6 +100,9 @@ pub fn measure_delay() {
 }
 
 fn sound_cue() {
+  claim music.from_cue called
+  claim after music.from_cue(_) returned notes { Speaker.play(notes) called }
+
   Speaker.play(music.from_cue(@chase))
   guide.announce(words.for_cue(@chase))
 }

@@ -88,3 +88,27 @@ test "holding Escape only pauses, and giving up starts the next run from nothing
   tab.press("space")
   expect tab.texts(css(".figures dd")) == ["Two bars", "Listen", "0"]
 }
+
+test "a pause forgets the phrase's slips and points, and keeps those before it" {
+  tab = open_game()
+  tab.press("space")
+  steps = cart_strikes().size
+  echo(tab)
+  wait_until(cart_strikes()[0].at + two_bars_ms)
+  for _ in 0..4 { tab.press("f") }
+  expect tab.texts(css("#score")) == ["{20 * steps + 20}"]
+  for key in ["escape", "space"] { tab.press(key) }
+  expect tab.texts(css("#score")) == ["{20 * steps}"]
+  echo(tab)
+  expect last_said() == "Closer! One bar."
+}
+
+test "a finger that misses its key doesn't disturb the chase" {
+  tab = open_game()
+  tab.press("space")
+  heard = (Speaker.hush.calls.size, Speaker.play.calls.size, Speaker.say.calls.size)
+  for key in ["d", "h", "n", "v", "l", "p", "g", "k", "space"] { tab.press(key) }
+  expect (Speaker.hush.calls.size, Speaker.play.calls.size, Speaker.say.calls.size) == heard
+  echo(tab)
+  expect last_said() == "Gaining."
+}

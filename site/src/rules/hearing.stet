@@ -15,7 +15,11 @@ pub fn Clocks.heard_at(self, stamp: Int, extra: ExtraDelay) -> Int {
   @sent - (@page_time - stamp) - @latency - extra
 }
 
-pub fn Clocks.earliest(self) -> Int { @sent + handover_ms }
+pub fn Clocks.earliest(self) -> Int {
+  claim result >= @sent + 100
+
+  @sent + handover_ms
+}
 
 // A tap made just as a note arrives is dead on that note, however slow the speaker is and however
 // long the page takes to notice the tap.

@@ -31,6 +31,13 @@ pub fn SoundCheck.tap(edit self, time: Int) {
 
 // The middle lag, provided that enough of the others agree with it.
 pub fn SoundCheck.delay(self) -> ExtraDelay? {
+  // No delay is believed unless five taps agree with it, and steady taps always find theirs.
+  spec heard = @lags.values()
+  claim if result is some(found) { heard.count(lag => (lag - found).abs() <= 50) >= 5 }
+  claim every steady: ExtraDelay {
+    if heard.size >= 5 and heard.all(lag => lag == steady) { result == steady }
+  }
+
   lags = @lags.values().sorted()
   middle = try lags.get(lags.size / 2)
   if lags.count(lag => (lag - middle).abs() <= agreement_ms) < taps_to_agree { return none }
