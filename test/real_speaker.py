@@ -1,0 +1,127 @@
+#!/usr/bin/env python3
+"""Checks the sound that comes out of the built page. A page test only sees the notes that go in."""
+import os
+import pathlib
+import signal
+import sys
+import unittest
+
+sys.dont_write_bytecode = True
+from chromium import Chromium
+from recording import ECHO_MS, Recording, clip, loudness, pitch_of, strength
+
+STUDIO = pathlib.Path(__file__).with_name("studio.js").read_text()
+
+# Route 42 at Haraka. Each knock of its first phrase has a tick, a side and a pitch.
+TICK_MS = 280
+TWO_BARS_MS = 16 * TICK_MS
+FIRST_PHRASE = [(0, "left", 56), (1, "left", 58), (2, "right", 68), (4, "right", 72),
+                (8, "right", 70), (11, "right", 72), (12, "left", 58)]
+
+# From Space to the cue's first note.
+HANDOVER_MS = 120
+
+
+def setUpModule():
+    global browser
+    browser = Chromium(os.environ["SITE"])
+    unittest.addModuleCleanup(browser.close)
+
+
+def open_game(setup=STUDIO):
+    browser.open("/?route=42", "localStorage.clear()\n" + setup)
+    browser.press("p")
+
+
+def play_until(ms):
+    browser.run(f"studio.playUntil({ms})")
+
+
+def finish():
+    return Recording(browser.run("studio.finish()"))
+
+
+class Sound(unittest.TestCase):
+    def expect_cue_and_first_phrase(self, sound, pressed):
+        cued = pressed + HANDOVER_MS
+        self.assertAlmostEqual(sound.first_sound(pressed), cued, delta=0.5)
+        knocks = sound.knocks(pressed, cued + 2 * TWO_BARS_MS)
+        self.assertEqual(
+            [(round(at), side, pitch) for at, side, pitch in knocks],
+            [(cued + TWO_BARS_MS + tick * TICK_MS, *note) for tick, *note in FIRST_PHRASE])
+
+    def test_each_knock_has_its_time_side_and_pitch(self):
+        open_game()
+        browser.press(" ")
+        self.expect_cue_and_first_phrase(finish(), pressed=0)
+
+    def test_a_foot_is_heard_at_once(self):
+        open_game()
+        browser.press("f")
+        play_until(2000)
+        browser.press("j")
+        knocks = finish().knocks(0, 4000)
+        self.assertEqual([(round(at), side, pitch) for at, side, pitch in knocks],
+                         [(0, "left", 55), (2000, "right", 69)])
+
+    def test_a_signal_is_heard_one_note_at_a_time(self):
+        open_game()
+        browser.press(" ")
+        sound = finish()
+        notes = [clip(sound.left, HANDOVER_MS + i * TICK_MS / 2 + 70, 70) for i in range(4)]
+        self.assertEqual([pitch_of(note) for note in notes], [65, 72, 65, 72])
+        self.assertLess(strength(notes[1], 65), strength(notes[0], 65) / 5)
+
+    def test_the_cart_stands_out_from_the_band(self):
+        open_game()
+        browser.press(" ")
+        sound = finish()
+
+        # The shaker opens both of these bars, and the cart only the second.
+        band, cart = (loudness(clip(sound.left, HANDOVER_MS + bar * 8 * TICK_MS, 50))
+                      for bar in [1, 2])
+        self.assertGreater(cart, 4 * band)
+
+    def test_a_pause_drops_every_note_and_carrying_on_brings_none_of_them_back(self):
+        for pause in [lambda: browser.press("Escape"),
+                      lambda: browser.run("dispatchEvent(new Event('blur'))")]:
+            open_game()
+            browser.press(" ")
+            play_until(4640)  # The first knock is ringing.
+            pause()
+            self.assertIn("Paused.", browser.text("#caption"))
+            play_until(6400)
+            browser.press(" ")
+            sound = finish()
+            self.assertLess(loudness(clip(sound.left, 4641, 20)),
+                            loudness(clip(sound.left, 4620, 20)) / 10)
+            self.assertEqual(sound.knocks(4641, 6400), [])
+            self.assertGreater(sound.first_sound(4640 + ECHO_MS), 6400)
+            self.expect_cue_and_first_phrase(sound, pressed=6400)
+
+    def test_the_guide_speaks_and_cuts_its_last_words_short(self):
+        open_game(STUDIO + """
+            window.speech = []
+            speechSynthesis.cancel = () => speech.push("(cut)")
+            speechSynthesis.speak = utterance => speech.push(utterance.text)""")
+        browser.press(" ")
+        self.assertEqual(browser.run("speech"), [
+            "(cut)", "Haraka. Quick. Low is left, high is right.",
+            "(cut)", "Listen, then echo. Moi Avenue."])
+
+    def test_a_browser_with_no_speech_still_plays(self):
+        open_game(STUDIO + "delete window.speechSynthesis")
+        browser.press(" ")
+        self.expect_cue_and_first_phrase(finish(), pressed=0)
+
+    def test_a_browser_with_no_sound_says_so(self):
+        open_game("delete window.AudioContext")
+        browser.press(" ")
+        self.assertIn("can't make sound", browser.text("#caption"))
+
+
+if __name__ == "__main__":
+    # If Chromium hangs, ending it fails the tests that are left.
+    signal.signal(signal.SIGALRM, lambda *_: browser.process.kill())
+    signal.alarm(300)
+    unittest.main()

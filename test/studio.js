@@ -1,0 +1,36 @@
+// Gives the page an AudioContext that records its sound, and whose clock moves only when a test
+// says. The nodes and the mixing are Chromium's own, so the samples are what a player would get,
+// and they're the same however busy the machine is.
+window.AudioContext = class extends OfflineAudioContext {
+  #recording = null
+
+  constructor() {
+    // The rate differs from the voices' own, as it does on most machines.
+    super({ numberOfChannels: 2, length: 16 * 48000, sampleRate: 48000 })
+    window.studio = this
+  }
+
+  get state() { return "running" }
+  get baseLatency() { return 0.01 }
+
+  #roll() {
+    if (this.#recording) super.resume()
+    else this.#recording = this.startRendering()
+  }
+
+  async playUntil(ms) {
+    const stopped = this.suspend(ms / 1000)
+    this.#roll()
+    await stopped
+  }
+
+  // Each ear's samples, as 32-bit floats in base64.
+  async finish() {
+    this.#roll()
+    const sound = await this.#recording
+    return [0, 1].map(ear => {
+      const bytes = new Uint8Array(sound.getChannelData(ear).buffer)
+      return btoa(Array.from(bytes, byte => String.fromCharCode(byte)).join(""))
+    })
+  }
+}
