@@ -120,6 +120,73 @@ class Sound(unittest.TestCase):
         self.assertIn("can't make sound", browser.text("#caption"))
 
 
+# The page's clock is a minute ahead of the music's, and each key is handled 70 ms after it's struck.
+BUSY_PAGE = """
+    window.sinceBlock = 0
+    performance.now = () => 60000 + 1000 * (window.studio?.currentTime ?? 0) + sinceBlock
+    Object.defineProperty(Event.prototype, "timeStamp", { get: () => performance.now() - 70 })"""
+
+
+class Clock(unittest.TestCase):
+    def expect_delay(self, delay, speaker, is_smooth=False):
+        """Taps on both edges of "Spot on", which finds an error of one millisecond either way."""
+        open_game(STUDIO + BUSY_PAGE)
+        browser.press(" ")
+        browser.run(f"void Object.assign(studio, {{ {speaker} }})")
+        remarks = []
+        for (tick, side, _), off in zip(FIRST_PHRASE, [-46, -45, 45, 46]):
+            handled = HANDOVER_MS + 2 * TWO_BARS_MS + tick * TICK_MS + delay + off + 70
+
+            # The music's clock moves in blocks, and only a timestamp can see between them.
+            since_block = handled % 16 if is_smooth else 0
+            browser.run(f"""
+                sinceBlock = {since_block}
+                void Object.defineProperty(studio, "currentTime",
+                    {{ value: {(handled - since_block) / 1000}, configurable: true }})""")
+            browser.press("f" if side == "left" else "j")
+            remarks.append(browser.text(f".pad.{side} .flash"))
+        self.assertEqual(remarks, ["A touch early", "Spot on", "Spot on", "A touch late"])
+
+    def test_the_outputs_own_timestamp_is_believed_first(self):
+        self.expect_delay(310, is_smooth=True, speaker="""
+            outputLatency: 0.02,
+            getOutputTimestamp: () => ({
+                contextTime: studio.currentTime - 0.31,
+                performanceTime: performance.now() - sinceBlock,
+            })""")
+
+    def test_without_a_timestamp_both_reported_delays_count(self):
+        self.expect_delay(190, "outputLatency: 0.18")
+
+    def test_an_old_browser_reports_only_its_own_delay(self):
+        self.expect_delay(30, "baseLatency: 0.03")
+
+    def test_a_timestamp_that_cant_be_right_is_ignored(self):
+        for stamp in ["{}", "{ contextTime: 0, performanceTime: 0 }",
+                      "{ contextTime: 0.001, performanceTime: performance.now() }"]:
+            with self.subTest(stamp):
+                self.expect_delay(190, f"outputLatency: 0.18, getOutputTimestamp: () => ({stamp})")
+
+    def test_a_live_context_runs_the_chase_and_a_key_wakes_it(self):
+        open_game("""
+            window.AudioContext = class extends AudioContext {
+                constructor(options) { super(options); window.live = this }
+            }""")
+        browser.press("l")
+        browser.press(" ")
+        browser.wait_for("live.currentTime > 0")
+
+        # A phone does this when a call comes.
+        browser.run("live.suspend()")
+        browser.press("f")
+        browser.wait_for("live.state === 'running'")
+
+        # Nobody runs, so the first phrase is a stumble. A busy machine may say so late, never early.
+        browser.wait_for("document.querySelector('#lead').textContent === 'Three bars'")
+        self.assertGreater(1000 * browser.run("live.currentTime"),
+                           HANDOVER_MS + 2 * TWO_BARS_MS + 13 * TICK_MS)
+
+
 if __name__ == "__main__":
     # If Chromium hangs, ending it fails the tests that are left.
     signal.signal(signal.SIGALRM, lambda *_: browser.process.kill())

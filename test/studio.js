@@ -3,6 +3,7 @@
 // and they're the same however busy the machine is.
 window.AudioContext = class extends OfflineAudioContext {
   #recording = null
+  baseLatency = 0.01
 
   constructor() {
     // The rate differs from the voices' own, as it does on most machines.
@@ -11,7 +12,6 @@ window.AudioContext = class extends OfflineAudioContext {
   }
 
   get state() { return "running" }
-  get baseLatency() { return 0.01 }
 
   #roll() {
     if (this.#recording) super.resume()
