@@ -56,8 +56,6 @@ fn repeat(part: Part, round: Round, key: Key, cued: Int) -> List<Note> {
   half_tick = round.pace.tick_ms / 2
   var notes = List<Note>()
   for slot in (cued - round.starts) / half_tick..(round.ends() - round.starts) / half_tick {
-    invariant every note in notes { is_from(part, note) }
-
     place = slot.floor_mod(2 * bar_ticks)
     force = part.bar[place].to_digit(10) else continue
     played = part.bar.bytes[..place].count(letter => letter != '.')

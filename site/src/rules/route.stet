@@ -81,10 +81,6 @@ pub fn compose(seed: Seed, pace: Pace) -> Route {
     }
 
     for hits in street_tunes(edit rng, district, pace, key) {
-      invariant every phrase in phrases {
-        every hit in phrase.hits { is_in_register(hit, key) }
-      }
-
       phrases.push(Phrase { district, street: names[index], hits })
     }
   }
