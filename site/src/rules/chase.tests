@@ -41,3 +41,14 @@ test "dawdling on the quay scores less than catching the cart at once" {
   late = chase_after([0; 13] + [2, 2, 0], pace: :sprint)
   expect late.cue == :caught and late.score() < prompt.score()
 }
+
+test "tapping every beat, whatever the cart plays, doesn't catch it" {
+  var chase = chase_after([], seed: 5, pace: :jog)
+  while not chase.is_over() {
+    round = copy chase.round
+    for beat in 0..7 { _ = chase.tap(:left, round.echo_starts() + 640 * beat) }
+    _ = chase.advance(round.judged(), round.judged())
+  }
+
+  expect chase.cue == :escaped
+}

@@ -66,3 +66,8 @@ test "a late step is one slip, and so is an extra one or a wrong foot" {
   expect after_taps(echo + [(:left, 6610)]).slips() == 1
   expect after_taps(echo[..4] + [(:right, 6600)]).slips() == 1
 }
+
+test "a missed step and an extra tap somewhere else are two slips" {
+  round = after_taps(echo[1..] + [(:left, 6040)])
+  expect round.slips() == 2 and round.verdict() == :ragged
+}
