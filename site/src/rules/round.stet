@@ -13,24 +13,25 @@ pub type Mark = owed | landed(off_ms: Int) | wrong_foot
 // What came of a tap. One outside the runner's turn is free, so they can jog on the spot.
 pub type Footfall = landed(hit: Hit, off_ms: Int) | wrong_foot | stray | free
 
+// `strays` has the time of each tap in the runner's turn that took no step.
 pub type Round {
   pub readonly phrase: Phrase,
   pub readonly pace: Pace,
   pub readonly gap: Gap,
   pub readonly starts: Int,
   pub readonly marks: List<Mark>,
-  pub readonly strays: Int,
+  pub readonly strays: List<Int>,
 }
-  claim @marks.size == @phrase.hits.size and @strays >= 0
+  claim @marks.size == @phrase.hits.size
 
 pub fn Round.new(take phrase: Phrase, pace: Pace, gap: Gap, starts: Int) -> Round {
   marks = List.filled(phrase.hits.size, Mark.owed)
-  Round { phrase, pace, gap, starts, marks, strays: 0 }
+  Round { phrase, pace, gap, starts, marks, strays: [] }
 }
 
 // Every step is still owed, and nothing counts against the runner.
 pub spec fn Round.is_fresh(self) -> Bool {
-  @strays == 0 and every mark in @marks { mark == :owed }
+  @strays.is_empty() and every mark in @marks { mark == :owed }
 }
 
 // How long a gap of that name lasts, with two eighth notes to a beat and four beats to a bar. It
@@ -121,14 +122,14 @@ pub fn Round.tap(edit self, foot: Foot, time: Int) -> Footfall {
   claim @landed() == old @landed() + (if result is :landed(_, _) { 1 } else { 0 })
   claim @marked(:wrong_foot)
     == old @marked(:wrong_foot) + (if result is :wrong_foot { 1 } else { 0 })
-  claim @strays == old @strays + (if result is :stray { 1 } else { 0 })
+  claim if result is :stray { @strays == old @strays + [time] } else { @strays == old @strays }
 
   // No tap takes away points that have been earned.
   claim @marks.sum(mark => worth(mark, @gap)) >= old @marks.sum(mark => worth(mark, @gap))
 
   index = @step_owed_at(time) else {
     if not @is_runners_turn(time) { return :free }
-    @strays += 1
+    @strays.push(time)
     return :stray
   }
 
@@ -157,22 +158,49 @@ pub fn Round.landed(self) -> Int { @marks.count(mark => mark is :landed(_)) }
 
 spec fn Round.marked(self, kind: Mark) -> Int { @marks.count(mark => mark == kind) }
 
+// When each step that's still owed was due.
+fn Round.misses(self) -> List<Int> {
+  claim result.size == @marked(:owed)
+  claim every i in 0..@marks.size { @marks[i] != :owed or result.has(@due(@phrase.hits[i])) }
+  claim every time in result {
+    any i in 0..@marks.size { @marks[i] == :owed and time == @true_time(@phrase.hits[i]) }
+  }
+
+  var times = List<Int>()
+  for index, mark in @marks {
+    if mark == :owed { times.push(@due(@phrase.hits[index])) }
+  }
+
+  times
+}
+
+// How many of `times` are more than three quarters of a beat from all of the `others`.
+spec fn count_apart(times: [Int], others: [Int], pace: Pace) -> Int {
+  beat = true_length(:one_beat, pace)
+  times.count(time => others.all(other => 4 * (time - other).abs() > 3 * beat))
+}
+
 // A badly timed tap is both a stray and a miss, but it's only one slip.
 pub fn Round.slips(self) -> Int {
-  claim result == @marked(:wrong_foot) + max(@marked(:owed), @strays)
+  claim result == @marked(:wrong_foot) + max(@marked(:owed), @strays.size)
+
+  // A missed step excuses no extra tap that's far from it, and an extra tap no such step.
+  spec untimely = result - @marked(:wrong_foot)
+  claim untimely >= @marked(:owed) + count_apart(@strays, @misses(), @pace)
+  claim untimely >= @strays.size + count_apart(@misses(), @strays, @pace)
 
   missed = @marks.count(mark => mark == :owed)
-  @marks.size - @landed() + max(0, @strays - missed)
+  @marks.size - @landed() + max(0, @strays.size - missed)
 }
 
 pub fn Round.verdict(self) -> Verdict {
   // One slip or none is strong, two are ragged, and more are a stumble.
-  spec slipped = @marked(:wrong_foot) + max(@marked(:owed), @strays)
+  spec slipped = @marked(:wrong_foot) + max(@marked(:owed), @strays.size)
   claim (result == :strong) == (slipped < 2) and (result == :stumble) == (slipped > 2)
 
   // A faithful echo is always rewarded, and standing still or drumming on the keys never is.
-  claim if @landed() == @marks.size and @strays == 0 { result == :strong }
-  claim if @landed() == 0 or @strays >= 3 { result == :stumble }
+  claim if @landed() == @marks.size and @strays.is_empty() { result == :strong }
+  claim if @landed() == 0 or @strays.size >= 3 { result == :stumble }
 
   slips = @slips()
   if slips <= 1 { :strong } else if slips == 2 { :ragged } else { :stumble }

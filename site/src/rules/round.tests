@@ -30,7 +30,7 @@ test "a step counts up to the edge of its window, on either side" {
   expect after_taps([(:left, 3240 + side * 46)]).points() == 20
   expect after_taps([(:left, 3240 + side * 115)]).marks[0] == :landed(side * 115)
   outside = after_taps([(:left, 3240 + side * 116)])
-  expect outside.marks[0] == :owed and outside.strays == 1
+  expect outside.marks[0] == :owed and outside.strays.size == 1
 }
 
 test "each pace has its own beat and window, and a bar is four beats" {
@@ -50,7 +50,7 @@ test "tapping along with the cart earns nothing and costs nothing" {
 
 test "the wrong foot spends the step, except at the gentle pace" {
   both_feet = after_taps([(:right, 3240), (:left, 3241)])
-  expect both_feet.marks[0] == :wrong_foot and both_feet.strays == 1
+  expect both_feet.marks[0] == :wrong_foot and both_feet.strays.size == 1
 
   var gentle = Round(five_steps(), :jog, :one_beat, 0)
   expect gentle.tap(:right, 650) is :landed(_, 10)
