@@ -180,23 +180,33 @@ spec fn count_apart(times: [Int], others: [Int], pace: Pace) -> Int {
   times.count(time => others.all(other => 4 * (time - other).abs() > 3 * beat))
 }
 
+// This reaches a tap that was meant for the eighth note on either side of a step.
+fn count_near(times: [Int], others: [Int], pace: Pace) -> Int {
+  claim result + count_apart(times, others, pace) == times.size
+
+  times.count(time => others.any(other => 2 * (time - other).abs() <= pace.ms(3)))
+}
+
 // A badly timed tap is both a stray and a miss, but it's only one slip.
 pub fn Round.slips(self) -> Int {
-  claim result == @marked(:wrong_foot) + max(@marked(:owed), @strays.size)
-
   // A missed step excuses no extra tap that's far from it, and an extra tap no such step.
-  spec untimely = result - @marked(:wrong_foot)
-  claim untimely >= @marked(:owed) + count_apart(@strays, @misses(), @pace)
-  claim untimely >= @strays.size + count_apart(@misses(), @strays, @pace)
+  spec from_misses = @marked(:owed) + count_apart(@strays, @misses(), @pace)
+  spec from_strays = @strays.size + count_apart(@misses(), @strays, @pace)
+  claim result == @marked(:wrong_foot) + max(from_misses, from_strays)
 
-  missed = @marks.count(mark => mark == :owed)
-  @marks.size - @landed() + max(0, @strays.size - missed)
+  misses = @misses()
+  mistimed = min(count_near(misses, @strays, @pace), count_near(@strays, misses, @pace))
+  @marks.size - @landed() + @strays.size - mistimed
 }
 
 pub fn Round.verdict(self) -> Verdict {
   // One slip or none is strong, two are ragged, and more are a stumble.
-  spec slipped = @marked(:wrong_foot) + max(@marked(:owed), @strays.size)
-  claim (result == :strong) == (slipped < 2) and (result == :stumble) == (slipped > 2)
+  claim (result == :strong) == (@slips() < 2) and (result == :stumble) == (@slips() > 2)
+
+  // Leaving out a step and making up another, a beat or more away, is never running well.
+  claim result != :strong or every miss in @misses() {
+    every stray in @strays { (stray - miss).abs() < true_length(:one_beat, @pace) }
+  }
 
   // A faithful echo is always rewarded, and standing still or drumming on the keys never is.
   claim if @landed() == @marks.size and @strays.is_empty() { result == :strong }

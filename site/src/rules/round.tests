@@ -67,6 +67,18 @@ test "a late step is one slip, and so is an extra one or a wrong foot" {
   expect after_taps(echo[..4] + [(:right, 6600)]).slips() == 1
 }
 
+test "a tap is mistimed up to three quarters of a beat from its step, and extra beyond that" {
+  side = each(-1, 1)
+  others = echo[..3] + echo[4..]
+  expect after_taps(others + [(:right, 5480 + side * 420)]).slips() == 1
+  expect after_taps(others + [(:right, 5480 + side * 421)]).slips() == 2
+}
+
+test "one tap stands in for one step at most, and one step excuses one tap" {
+  expect after_taps(echo[..1] + [(:left, 3940)] + echo[3..]).slips() == 2
+  expect after_taps(echo[..3] + [(:right, 5300), (:right, 5700)] + echo[4..]).slips() == 2
+}
+
 test "a missed step and an extra tap somewhere else are two slips" {
   round = after_taps(echo[1..] + [(:left, 6040)])
   expect round.slips() == 2 and round.verdict() == :ragged
