@@ -17,3 +17,9 @@ test "too few taps, or scattered ones, measure nothing" {
   expect measure([]) is none and measure([200; 4]) is none
   expect measure([0, 400, 100, 300, 200, -100, 500, 50, 350]) is none
 }
+
+test "running on the spot, with a step between the knocks, measures nothing" {
+  var check = SoundCheck(1000)
+  for step in 0..2 * knocks { check.tap(check.knock_time(0) + 350 + 400 * step) }
+  expect check.delay() is none
+}
