@@ -92,7 +92,7 @@ pub fn show_menu() {
 
 pub fn show_delay() {
   enter(:delay)
-  guide.announce("Press Space, then tap F in time with the twelve knocks. Escape goes back.")
+  guide.announce("Press Space, then tap F once with each of the twelve knocks. Escape goes back.")
 }
 
 pub fn measure_delay() {

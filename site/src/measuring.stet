@@ -41,7 +41,8 @@ task await_last_knock {
 
 fn conclude(finished: SoundCheck) {
   delay = finished.delay() else return guide.announce(
-    "Those taps didn't follow the knocks, so nothing has changed. Space tries again."
+    "That needs one steady tap within half a second of each knock, so nothing has changed. "
+      + "Space tries again."
   )
 
   settings.set_extra_delay(delay)

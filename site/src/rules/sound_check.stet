@@ -12,20 +12,22 @@ const early_ms = 200
 const agreement_ms = 50
 const taps_to_agree = 5
 
-// `lags` has how late the first tap was, for each knock that has had one.
-pub type SoundCheck { starts: Int, lags: Map<Int, Int> }
+// `lags` has how late the first tap was, for each knock that has had one. A knock whose taps
+// disagree is `muddled` instead, since there's no telling which of them was meant for it.
+pub type SoundCheck { starts: Int, lags: Map<Int, Int> = Map(), muddled: Set<Int> = Set() }
 
-pub fn SoundCheck.new(earliest: Int) -> SoundCheck {
-  SoundCheck { starts: earliest + spacing_ms, lags: Map() }
-}
+pub fn SoundCheck.new(earliest: Int) -> SoundCheck { SoundCheck { starts: earliest + spacing_ms } }
 
 pub fn SoundCheck.knock_time(self, knock: Int) -> Int { @starts + knock * spacing_ms }
 pub fn SoundCheck.ends(self) -> Int { @knock_time(knocks) }
 
 pub fn SoundCheck.tap(edit self, time: Int) {
   knock = (time - @starts + early_ms).floor_div(spacing_ms)
-  if practice_knocks <= knock < knocks and not @lags.has(knock) {
-    @lags[knock] = time - @knock_time(knock)
+  if not (practice_knocks <= knock < knocks) or @muddled.has(knock) { return }
+  lag = time - @knock_time(knock)
+  if (lag - @lags.get_or_insert(knock, lag)).abs() > agreement_ms {
+    _ = @lags.swap_remove(knock)
+    @muddled.add(knock)
   }
 }
 
