@@ -46,6 +46,13 @@ pub fn listen_until(time: Int) {
   wait(250ms)
 }
 
+// Waits for the next frame, which is held up for `ms` between its start and its look at the clocks.
+pub fn stall_a_frame(ms: Int) {
+  now = Speaker.clocks() else panic("the speaker has no clock")
+  Speaker.clocks.answer_next(Clocks { ..now, sent: now.sent + ms, page_time: now.page_time + ms })
+  wait(250ms)
+}
+
 // The music's time at the page's latest frame.
 pub fn last_drawn() -> Int {
   call = Speaker.clocks.calls.last() else panic("the page hasn't read the clock")

@@ -112,3 +112,13 @@ test "a finger that misses its key doesn't disturb the chase" {
   echo(tab)
   expect last_said() == "Gaining."
 }
+
+test "a step that's taken while a frame is held up still counts" {
+  tab = open_game()
+  tab.press("space")
+  last = cart_strikes().last() else panic("the cart is silent")
+  wait_until(last.at + two_bars_ms - 250)
+  ears.stall_a_frame(700)
+  tab.press("f")
+  expect tab.texts(css("#score")) == ["20"]
+}
