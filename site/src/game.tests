@@ -122,3 +122,26 @@ test "a step that's taken while a frame is held up still counts" {
   tab.press("f")
   expect tab.texts(css("#score")) == ["20"]
 }
+
+test "no stall changes what a phrase earns, at any pace, however late in its window a step is" {
+  set_time_limit(120s)
+  (pace, window_ms) = each(("Pole pole", 140), ("Haraka", 115), ("Mbio", 95))
+  stall_ms = each(450, 60_000)
+  tab = open_game()
+  tab.click(pace)
+  tab.press("space")
+  (strikes, gap) = (cart_strikes(), ears.gap_by_ear())
+  for strike in strikes {
+    pressed = strike.at + gap + window_ms
+    if pressed - 250 >= music_time() {
+      wait_until(pressed - 250)
+      ears.stall_a_frame(stall_ms)
+    }
+
+    wait_until(pressed)
+    tab.press(if strike.pan < 0 { "f" } else { "j" })
+  }
+
+  listen_until(music_time() + 500)
+  expect last_said() == "Gaining." and tab.texts(css("#score")) == ["{10 * strikes.size}"]
+}
