@@ -124,6 +124,8 @@ class Sound(unittest.TestCase):
 BUSY_PAGE = """
     window.sinceBlock = 0
     performance.now = () => 60000 + 1000 * (window.studio?.currentTime ?? 0) + sinceBlock
+    const onFrame = requestAnimationFrame
+    window.requestAnimationFrame = draw => onFrame(() => draw(performance.now()))
     Object.defineProperty(Event.prototype, "timeStamp", { get: () => performance.now() - 70 })"""
 
 

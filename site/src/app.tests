@@ -83,7 +83,7 @@ test "a step appears under the cart as it sounds, and slides to the runner"
   // It has 700 pixels to cover in two bars, which are 4,480 ms.
   for later in [300, 2000, 4200] {
     listen_until(sounded + later)
-    x = 940.0 - 700.0 * F64(ears.last_drawn() - sounded) / 4480.0
+    x = 940.0 - 700.0 * F64(ears.music_time() - sounded) / 4480.0
     expect tab.attribute(css(".footing + .step"), "transform") == "translate({x.to_fixed(1)} 495)"
   }
 

@@ -53,13 +53,6 @@ pub fn stall_a_frame(ms: Int) {
   wait(250ms)
 }
 
-// The music's time at the page's latest frame.
-pub fn last_drawn() -> Int {
-  call = Speaker.clocks.calls.last() else panic("the page hasn't read the clock")
-  some(some(clocks)) = call.result else panic("the speaker has no clock")
-  clocks.sent
-}
-
 pub fn last_said() -> Text { Speaker.say.calls.last()?.args.words else "" }
 pub fn last_played() -> List<Note> { Speaker.play.calls.last()?.args.notes else [] }
 

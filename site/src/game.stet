@@ -152,9 +152,10 @@ task follow_music {
   run while @stage == :running
 
   loop {
-    _ = await Window.next_frame()
+    // This goes by when the frame began, since any taps after that have yet to be handled.
+    began = await Window.next_frame()
     clocks = Speaker.clocks() else continue
-    heard = heard_now(clocks)
+    heard = clocks.heard_at(began.round().to_int_clamped(), settings.extra_delay)
     if @chase.advance(heard, clocks.earliest()) {
       sound_cue()
       if @chase.is_over() { keep_score() }

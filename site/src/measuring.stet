@@ -30,9 +30,10 @@ task await_last_knock {
   run while @check is not none
 
   loop {
-    _ = await Window.next_frame()
+    began = await Window.next_frame()
     clocks = Speaker.clocks() else continue
-    if @check is some(check) and clocks.heard_at(clocks.page_time, 0) >= check.ends() {
+    heard = clocks.heard_at(began.round().to_int_clamped(), 0)
+    if @check is some(check) and heard >= check.ends() {
       conclude(check)
       return stop()
     }
