@@ -9,7 +9,11 @@ import subprocess
 import tempfile
 import threading
 
-KEYS = {" ": "Space", "Escape": "Escape", "f": "KeyF", "j": "KeyJ", "l": "KeyL", "p": "KeyP"}
+# Each key that isn't a letter has its code, and the number that Chromium knows it by.
+KEYS = {" ": ("Space", 32), "Escape": ("Escape", 27), "Enter": ("Enter", 13), "Tab": ("Tab", 9),
+        "Shift": ("ShiftLeft", 16), "CapsLock": ("CapsLock", 20), "NumLock": ("NumLock", 144),
+        "AltGraph": ("AltRight", 225), "ArrowLeft": ("ArrowLeft", 37), "F2": ("F2", 113),
+        "AudioVolumeUp": ("AudioVolumeUp", 175)}
 
 
 class SiteHandler(http.server.SimpleHTTPRequestHandler):
@@ -105,9 +109,12 @@ class Chromium:
             }}
         }})()""")
 
-    def press(self, key):
+    def press(self, key, code=None):
+        """`code` says where the key is, if that's not where an American keyboard has it."""
+        usual_code, number = KEYS.get(key, (f"Key{key.upper()}", 0))
         for kind in ["keyDown", "keyUp"]:
-            self.call("Input.dispatchKeyEvent", type=kind, key=key, code=KEYS[key])
+            self.call("Input.dispatchKeyEvent", type=kind, key=key, code=code or usual_code,
+                      windowsVirtualKeyCode=number)
 
     def text(self, selector):
         self.run("new Promise(drawn => requestAnimationFrame(() => requestAnimationFrame(drawn)))")
