@@ -6,7 +6,7 @@ import sys
 import unittest
 
 sys.dont_write_bytecode = True
-from chromium import Chromium
+from chromium import KEYS, Chromium
 
 # Keeps only the speech that the browser would allow.
 LISTENER = """
@@ -33,6 +33,11 @@ class Welcome(unittest.TestCase):
 
     def test_it_is_heard_after_a_first_press_of_shift(self):
         self.expect_one_welcome_after("Shift")
+
+    def test_it_is_heard_once_whichever_stray_key_comes_first(self):
+        for key in sorted(KEYS.keys() - {" ", "Shift"}) + ["g"]:
+            with self.subTest(key):
+                self.expect_one_welcome_after(key)
 
 
 if __name__ == "__main__":
