@@ -99,7 +99,9 @@ pub fn press(event: KeyEvent) {
   }
 
   // A page may not speak until it has been touched, so the first stray key gets the introduction.
-  if is_plain and not @has_been_welcomed {
+  // A browser doesn't count Escape as a touch, or a key such as Shift that does nothing by itself.
+  is_touch = event.key != "Escape" and shortcuts.keys_of(event) is not none
+  if is_plain and is_touch and not @has_been_welcomed {
     @has_been_welcomed = true
     guide.speak(words.welcome)
   }
