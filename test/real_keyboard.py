@@ -40,6 +40,13 @@ class Welcome(unittest.TestCase):
                 self.expect_one_welcome_after(key)
 
 
+class Layouts(unittest.TestCase):
+    def test_h_opens_the_help_on_a_dvorak_keyboard(self):
+        browser.open("/", LISTENER)
+        browser.press("h", code="KeyJ")
+        self.assertIn("Got it", browser.text("body"))
+
+
 if __name__ == "__main__":
     # If Chromium hangs, ending it fails the tests that are left.
     signal.signal(signal.SIGALRM, lambda *_: browser.process.kill())
