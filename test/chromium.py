@@ -116,6 +116,9 @@ class Chromium:
             self.call("Input.dispatchKeyEvent", type=kind, key=key, code=code or usual_code,
                       windowsVirtualKeyCode=number)
 
-    def text(self, selector):
+    def wait_for_drawing(self):
         self.run("new Promise(drawn => requestAnimationFrame(() => requestAnimationFrame(drawn)))")
+
+    def text(self, selector):
+        self.wait_for_drawing()
         return self.run(f"document.querySelector({json.dumps(selector)}).textContent")
