@@ -82,20 +82,34 @@ pub fn choose_pace(pace: Pace) {
   guide.announce("{pace.title}. {pace.meaning}")
 }
 
-// Feet go by where the keys are, since F and J have bumps to find them by on any layout.
-table foot_for(code: Str) -> Foot? {
-  "KeyF" or "ArrowLeft"  => :left
-  "KeyJ" or "ArrowRight" => :right
-  else                   => none
+// Feet go by where the keys are, since those have bumps to find them by on any layout, and also by
+// the letters that the guide calls them.
+table foot_for(code: Str, letter: Str) -> Foot? {
+  "KeyF" or "ArrowLeft"  | _   => :left
+  "KeyJ" or "ArrowRight" | _   => :right
+  _                      | "f" => :left
+  _                      | "j" => :right
+  _                      | _   => none
+}
+
+// A key that types another alphabet stands for the Latin letter that's usually in its place.
+fn in_latin(event: KeyEvent) -> KeyEvent {
+  if not event.key.is_ascii() and event.code.strip_prefix("Key") is some(letter) {
+    return KeyEvent { ..event, key: letter.lower_ascii() }
+  }
+
+  event
 }
 
 pub fn press(event: KeyEvent) {
   is_plain = not (event.in_text_field or event.ctrl or event.alt or event.meta)
-  if is_plain and foot_for(event.code) is some(foot) {
+
+  // Some layouts have a command's letter in a foot's place. No letter is a command during a chase.
+  if @listener.press(in_latin(event), offered(game.stage).map(shortcut)) is some(command) {
+    if not event.repeat { run(command) }
+  } else if is_plain and foot_for(event.code, event.key.lower_ascii()) is some(foot) {
     event.prevent_default()
     if not event.repeat { game.step(foot, event.time_stamp) }
-  } else if @listener.press(event, offered(game.stage).map(shortcut)) is some(command) {
-    if not event.repeat { run(command) }
   }
 
   // A page may not speak until it has been touched, so the first stray key gets the introduction.
