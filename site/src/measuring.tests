@@ -58,3 +58,11 @@ test "with the longest delay, the verdict still waits for the last step" {
   listen_until(last.at + 5120 + 500)
   expect last_said() == "Gaining."
 }
+
+test "a typed delay is kept when Escape goes back" {
+  tab = open_game()
+  tab.press("d")
+  tab.type("Extra milliseconds", "200")
+  for key in ["escape", "d"] { tab.press(key) }
+  expect tab.value("Extra milliseconds") == "200"
+}
