@@ -1,5 +1,6 @@
 // The screen that measures the speaker's delay.
 import ../measuring
+import ../rules/hearing { ExtraDelay }
 import ../settings
 import ./button { CommandButton }
 import ./running { Pad }
@@ -21,9 +22,16 @@ pub view Delay() {
         <input
           value={settings.extra_delay}
           on.change={settings.set_extra_delay(value)}
+          on.keydown.escape={keep_typed(value)}
           on.keydown.enter={Window.focus("game")}
         />
       </label>
     </div>
   </section>
+}
+
+// Escape takes the field away, and one that's removed sends no change.
+fn keep_typed(text: Str) {
+  number = text.trim().to_int() else return
+  if ExtraDelay.of(number) is some(delay) { settings.set_extra_delay(delay) }
 }
