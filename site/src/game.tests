@@ -145,3 +145,17 @@ test "no stall changes what a phrase earns, at any pace, however late in its win
   listen_until(music_time() + 500)
   expect last_said() == "Gaining." and tab.texts(css("#score")) == ["{10 * strikes.size}"]
 }
+
+test "each phrase's count of steps can be read without a mouse" {
+  tab = open_game()
+  tab.press("space")
+  var counts = List<Text>()
+  for misses in [0, 2] {
+    steps = cart_strikes().size
+    counts.append(["{steps - misses}", "{steps}"])
+    echo(tab, misses)
+  }
+
+  tab.press("escape")
+  expect tab.texts(css(".phrase .fraction > *")) == counts
+}
