@@ -84,7 +84,7 @@
   border-radius: 4px;
   background: #453b66;
   color: var(--night);
-  font: 700 0.8rem / 1.1rem sans-serif;
+  font: 700 0.8rem / 0.85rem sans-serif;
   transition: height 0.6s;
 
   &.three_bars { height: 100% }
@@ -95,6 +95,25 @@
   &.strong { background: #8fcf6a; &::before { content: "✓" } }
   &.ragged { background: #e3cfa4; &::before { content: "~" } }
   &.stumble { background: #ff7a66; &::before { content: "×" } }
+}
+
+/* Once there's time to read it, each column has the steps that landed over those that were owed. */
+.running .fraction { display: none }
+
+.resting {
+  & .phrases { height: 3.75rem; margin-top: 1.7rem }
+  & .phrase { position: relative }
+
+  & .fraction {
+    position: absolute;
+    inset: auto 0 calc(100% + 2px);
+    display: grid;
+    justify-content: center;
+    color: var(--cream);
+    font: 0.7rem / 1.1 sans-serif;
+
+    & > :last-child { border-top: 1px solid }
+  }
 }
 
 @media (max-width: 46rem) and (orientation: portrait) {

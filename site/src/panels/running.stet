@@ -102,5 +102,7 @@ view FinishedPhrase(done: Round) {
     role="img"
     title={@summary}
     aria-label={@summary}
-  ></span>
+  >
+    <span class="fraction"><span>{done.landed()}</span><span>{done.marks.size}</span></span>
+  </span>
 }
