@@ -142,7 +142,7 @@ test "reloading in the middle of a chase goes back to the menu" with test_tabs {
 test "on a phone, the runner, the cart and both feet are in view"
     with test_tabs, Speaker = FakeSpeaker() {
   set_time_limit(120s)
-  (width, height) = each((360, 700), (844, 390))
+  (width, height) = each((360, 700), (375, 553), (844, 390))
   tab = open_game()
   tab.resize(width, height)
   expect not tab.overflows_horizontally(css("html"))
