@@ -139,15 +139,16 @@ test "reloading in the middle of a chase goes back to the menu" with test_tabs {
   expect tab.is_visible("Run after it")
 }
 
-test "on a phone, the runner, the cart and both feet are in view"
+test "on a phone, the runner, the cart, the figures and every control of a chase are in view"
     with test_tabs, Speaker = FakeSpeaker() {
   set_time_limit(120s)
-  (width, height) = each((360, 700), (375, 553), (844, 390))
+  (width, height) =
+    each((320, 568), (360, 640), (360, 700), (375, 553), (412, 730), (667, 320), (844, 390))
   tab = open_game()
   tab.resize(width, height)
   expect not tab.overflows_horizontally(css("html"))
   tab.tap("Run after it")
-  for box in tab.bounding_boxes(css(".runner, .cart, .pad")) {
+  for box in tab.bounding_boxes(css(".runner, .cart, .pad, .figures, footer button")) {
     expect box.x >= 0.0 and box.x + box.width <= F64(width)
     expect box.y >= 0.0 and box.y + box.height <= F64(height)
   }
