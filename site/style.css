@@ -147,3 +147,14 @@ button kbd { border-color: currentColor; background: none; color: inherit; opaci
   .stage, .deck, .pad { min-height: 4.5rem }
   .phrases, .choices .primary { height: 3rem }
 }
+
+/* There's no time to scroll during a chase. */
+@media (max-width: 46rem) and (max-height: 45rem) and (orientation: portrait) {
+  .game:has(.running) {
+    grid-template-rows: minmax(15rem, 1fr) auto auto;
+
+    & .stage { min-height: 9rem }
+    & .phrases { height: 3rem }
+    & .running { grid-template-rows: auto 26dvh }
+  }
+}
