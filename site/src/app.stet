@@ -25,6 +25,10 @@ claim before Chase.advance(_, heard, earliest) {
 
 claim before Chase.replay(_, earliest) { Clocks.earliest returned earliest }
 
+// These are the callers that go on to play the new round's music.
+claim never uses Chase.advance except [game.advance]
+claim never uses Chase.replay except [game.resume]
+
 // A hush drops notes whose steps would still be owed, so it's kept for starting and stopping.
 claim never uses Speaker.hush except [
   game.start,

@@ -47,11 +47,14 @@ fn quiet_speaker() -> Clocks? {
 }
 
 pub fn start() {
+  claim after Speaker.clocks() returned some(_) { sound_cue called }
+
   clocks = quiet_speaker() else return
   @chase = new_chase(clocks.earliest())
   @shot = Camera { time: heard_now(clocks) }
   enter(:running)
   sound_cue()
+  guide.announce(words.for_cue(@chase))
 }
 
 // The focus goes back to the game itself, since the button that had it is about to go.
@@ -64,6 +67,9 @@ fn enter(next: Stage) {
 
 // During the ending there's nothing to come back to, so this skips to the results.
 pub fn pause() {
+  // The chase doesn't go on in silence.
+  claim enter(:paused) called or enter(:finished) called
+
   Speaker.hush()
   if @chase.is_over() { return finish() }
   enter(:paused)
@@ -71,6 +77,7 @@ pub fn pause() {
 }
 
 pub fn resume() {
+  claim after Speaker.clocks() returned some(_) { Chase.replay called }
   claim after Chase.replay(_, _) returned _ { music.from_cue called }
   claim after music.from_cue(_) returned notes { Speaker.play(notes) called }
 
@@ -83,6 +90,8 @@ pub fn resume() {
 }
 
 pub fn show_menu() {
+  claim enter(:menu) called
+
   Speaker.hush()
   @chase = new_chase(0)
   @shot = Camera {}
@@ -104,7 +113,6 @@ fn sound_cue() {
   claim after music.from_cue(_) returned notes { Speaker.play(notes) called }
 
   Speaker.play(music.from_cue(@chase))
-  guide.announce(words.for_cue(@chase))
 }
 
 fn keep_score() {
@@ -120,6 +128,11 @@ fn finish() {
 
 // `stamp` is when the key went down, which on a busy page is earlier than now.
 pub fn step(foot: Foot, stamp: F64) {
+  // The chase gets this foot, at the key's own time.
+  claim before Chase.tap(_, stepped, heard) {
+    stepped == foot and Clocks.heard_at(_, stamp.round().to_int_clamped(), _) returned heard
+  }
+
   Speaker.wake()
   clocks = Speaker.clocks() else return
   pressed = stamp.round().to_int_clamped()
@@ -148,6 +161,16 @@ fn try_out(foot: Foot) -> Footfall {
   :free
 }
 
+// Returns whether the phrase has been judged.
+pub fn advance(heard: Int, earliest: Int) -> Bool {
+  // No phrase is lined up without its music.
+  claim after Chase.advance(_, _, _) returned true { sound_cue called }
+
+  is_judged = @chase.advance(heard, earliest)
+  if is_judged { sound_cue() }
+  is_judged
+}
+
 task follow_music {
   run while @stage == :running
 
@@ -156,8 +179,8 @@ task follow_music {
     began = await Window.next_frame()
     clocks = Speaker.clocks() else continue
     heard = clocks.heard_at(began.round().to_int_clamped(), settings.extra_delay)
-    if @chase.advance(heard, clocks.earliest()) {
-      sound_cue()
+    if advance(heard, clocks.earliest()) {
+      guide.announce(words.for_cue(@chase))
       if @chase.is_over() { keep_score() }
     }
 
