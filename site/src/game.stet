@@ -47,6 +47,7 @@ fn quiet_speaker() -> Clocks? {
 }
 
 pub fn start() {
+  claim Speaker.clocks called
   claim after Speaker.clocks() returned some(_) { sound_cue called }
 
   clocks = quiet_speaker() else return
@@ -77,6 +78,7 @@ pub fn pause() {
 }
 
 pub fn resume() {
+  claim Speaker.clocks called
   claim after Speaker.clocks() returned some(_) { Chase.replay called }
   claim after Chase.replay(_, _) returned _ { music.from_cue called }
   claim after music.from_cue(_) returned notes { Speaker.play(notes) called }
