@@ -4,6 +4,7 @@ import os
 import pathlib
 import signal
 import sys
+import time
 import unittest
 
 sys.dont_write_bytecode = True
@@ -11,6 +12,12 @@ from chromium import Chromium
 from recording import ECHO_MS, Recording, clip, loudness, pitch_of, strength
 
 STUDIO = pathlib.Path(__file__).with_name("studio.js").read_text()
+
+# Leaves the page its real AudioContext, and lets a test get at that.
+LIVE = """
+    window.AudioContext = class extends AudioContext {
+        constructor(options) { super(options); window.live = this }
+    }"""
 
 # Route 42 at Haraka. Each knock of its first phrase has a tick, a side and a pitch.
 TICK_MS = 280
@@ -170,10 +177,7 @@ class Clock(unittest.TestCase):
                 self.expect_delay(190, f"outputLatency: 0.18, getOutputTimestamp: () => ({stamp})")
 
     def test_a_live_context_runs_the_chase_and_a_key_wakes_it(self):
-        open_game("""
-            window.AudioContext = class extends AudioContext {
-                constructor(options) { super(options); window.live = this }
-            }""")
+        open_game(LIVE)
         browser.press("l")
         browser.press(" ")
         browser.wait_for("live.currentTime > 0")
@@ -187,6 +191,26 @@ class Clock(unittest.TestCase):
         browser.wait_for("document.querySelector('#lead').textContent === 'Three bars'")
         self.assertGreater(1000 * browser.run("live.currentTime"),
                            HANDOVER_MS + 2 * TWO_BARS_MS + 13 * TICK_MS)
+
+
+CUT = "The sound stopped. Space takes this phrase again, and Escape gives up."
+
+
+class Cuts(unittest.TestCase):
+    def set_off(self):
+        open_game(LIVE)
+        browser.press("l")
+        browser.press(" ")
+        browser.wait_for("live.currentTime > 0.5")
+
+    def test_suspending_the_sound_pauses_the_chase(self):
+        self.set_off()
+        browser.run("live.suspend()")
+        time.sleep(1)
+        self.assertEqual(browser.text("#caption"), CUT)
+        browser.press("f")
+        browser.wait_for("live.state === 'running'")
+        self.assertIn("Carry on", browser.text(".deck"))
 
 
 if __name__ == "__main__":
