@@ -1,0 +1,184 @@
+// What happens when the device cuts the sound, or is slow to start it.
+import test_tabs { BrowserTab, css, role, wait }
+import ./audio/note { Note }
+import ./audio/speaker { Speaker }
+import ./ears {
+  cart_strikes, echo, gap_by_ear, last_music, last_said, last_signal, listen_until, music_time,
+  open_game, wait_until,
+}
+import ./rules/hearing { Clocks }
+
+with test_tabs, Device = FakeDevice { opened: Clock.now() }, Speaker = DeviceSpeaker {}
+
+shared port Device = FakeDevice { cut, restore, clocks }
+
+// The music's clock stands still for as long as the sound is cut. Times are by the page's clock.
+type FakeDevice { opened: Moment, cut_at: Int? = none, silent_ms: Int = 0 }
+
+fn FakeDevice.page_time(self) -> Int { (Clock.now() - @opened).ms() }
+fn FakeDevice.cut(edit self) { @cut_at = @page_time() }
+
+fn FakeDevice.restore(edit self) {
+  cut_at = @cut_at.take() else panic("the sound wasn't cut")
+  @silent_ms += @page_time() - cut_at
+}
+
+fn FakeDevice.clocks(self) -> Clocks {
+  page_time = @page_time()
+  Clocks { sent: 5000 + (@cut_at else page_time) - @silent_ms, latency: 0, page_time }
+}
+
+type DeviceSpeaker {}
+
+DeviceSpeaker is Speaker {
+  fn wake(self) {}
+  fn play(self, _notes: [Note]) {}
+  fn hush(self) {}
+  fn say(self, _words: Str) {}
+  fn clocks(self) -> Clocks? { Device.clocks() }
+}
+
+const saved_delay = 70
+const chase_cut = "The sound stopped. Space takes this phrase again, and Escape gives up."
+const check_cut = "The sound stopped, so nothing has changed. Space tries again."
+
+fn open_at_haraka() -> BrowserTab {
+  tab = open_game("/?route=42")
+  tab.store(:local, "settings", `{"pace": "run", "extra_delay": 70, "is_dark": true}`)
+  tab
+}
+
+fn is_told(tab: BrowserTab, words: Str) -> Bool {
+  last_said() == words and tab.texts(role(:status)) == [words]
+}
+
+// Takes each step of the latest phrase that's due by `time`.
+fn run_until(tab: BrowserTab, time: Int) {
+  lag = gap_by_ear() + saved_delay
+  for strike in cart_strikes().filter(it => it.at + lag <= time) {
+    wait_until(strike.at + lag)
+    tab.press(if strike.pan < 0 { "f" } else { "j" })
+  }
+
+  wait_until(time)
+}
+
+test "a cut pauses the chase until Space, which takes the whole phrase again" {
+  tab = open_at_haraka()
+  tab.press("space")
+  echo(tab, lag: saved_delay)
+  second = cart_strikes()
+  run_until(tab, second[1].at + gap_by_ear() + saved_delay)
+  expect tab.texts(css("#score")) == ["180"]
+  hushes = Speaker.hush.calls.size
+  Device.cut()
+  wait(1s)
+  expect is_told(tab, chase_cut) and Speaker.hush.calls.size == hushes + 1
+
+  Device.restore()
+  tab.press("f")
+  wait(10s)
+  expect is_told(tab, chase_cut) and tab.is_visible("Carry on")
+
+  tab.press("space")
+  expect is_told(tab, "Two bars behind. Listen.") and tab.texts(css("#score")) == ["140"]
+  expect last_signal() == [(:cups, 77), (:cups, 84), (:cups, 89)]
+  expect last_music().count(it => it.voice == :bell) == 2
+  expect cart_strikes().map(it => it.pitch) == second.map(it => it.pitch)
+  echo(tab, lag: saved_delay)
+  expect is_told(tab, "Closer! One bar.") and tab.texts(css("#score")) == ["280"]
+}
+
+// From Space until just before the first phrase's verdict.
+type IntoPhrase = Int where 1 <= it <= 12_700
+type CutLength = Int where 1 <= it <= 5000
+
+test "no cut costs a slip or any ground, whenever it comes and however short it is" (
+  into_ms: IntoPhrase,
+  length_ms: CutLength,
+  is_drumming: Bool,
+) {
+  set_time_limit(120s)
+  tab = open_at_haraka()
+  tab.press("space")
+  first = cart_strikes()
+  run_until(tab, music_time() + into_ms)
+  Device.cut()
+  if is_drumming {
+    for key in ["f", "j", "f"] { tab.press(key) }
+  }
+
+  wait(Duration.from_ms(length_ms))
+  Device.restore()
+  wait(Duration.from_ms(max(0, 1000 - length_ms)))
+  expect is_told(tab, chase_cut)
+
+  tab.press("space")
+  expect cart_strikes().map(it => it.pitch) == first.map(it => it.pitch)
+  expect last_music().all(it => it.at > music_time())
+  echo(tab, lag: saved_delay)
+  expect is_told(tab, "Gaining.") and tab.texts(css("#score")) == ["140"]
+}
+
+test "sound that takes two seconds to start isn't a cut" {
+  tab = open_at_haraka()
+  Device.cut()
+  tab.press("space")
+  wait(2s)
+  Device.restore()
+  echo(tab, lag: saved_delay)
+  expect is_told(tab, "Gaining.") and tab.texts(css("#score")) == ["140"]
+}
+
+test "sound that hasn't started three seconds after Space is a cut, each time" {
+  is_measuring = each(false, true)
+  words = if is_measuring { check_cut } else { chase_cut }
+  tab = open_at_haraka()
+  if is_measuring { tab.press("d") }
+  Device.cut()
+  for _ in 0..2 {
+    tab.press("space")
+    wait(2900ms)
+    expect not is_told(tab, words)
+    wait(350ms)
+    expect is_told(tab, words)
+  }
+
+  tab.press("escape")
+  expect is_told(tab, "Back at the Tusks. Press Space to run.")
+}
+
+test "a cut during the unison skips to the results, and the best score is kept" {
+  set_time_limit(120s)
+  tab = open_at_haraka()
+  tab.press("space")
+  for _ in 0..14 { echo(tab, lag: saved_delay) }
+  wait(5s)
+  expect is_told(tab, "Caught it!")
+  Device.cut()
+  wait(1s)
+  expect last_said().starts_with("112 of 112 steps, for 11,480 points.")
+  expect tab.texts(css("h1")) == ["You caught the cart!"]
+  tab.press("escape")
+  expect tab.texts(css(".best")) == ["Best 11,480"]
+}
+
+test "a cut ends the sound check, drops the rest of its knocks and keeps the old delay" {
+  knocks_heard = each(1, 10, 12)
+  length = each(10ms, 1s)
+  tab = open_at_haraka()
+  for key in ["d", "space"] { tab.press(key) }
+  for knock in last_music()[..knocks_heard] {
+    wait_until(knock.at + 200)
+    tab.press("f")
+  }
+
+  hushes = Speaker.hush.calls.size
+  Device.cut()
+  wait(length)
+  Device.restore()
+  wait(1s - length)
+  expect is_told(tab, check_cut) and Speaker.hush.calls.size == hushes + 1
+  listen_until(music_time() + 11_000)
+  expect is_told(tab, check_cut) and tab.value("Extra milliseconds") == "70"
+}
