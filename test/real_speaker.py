@@ -131,8 +131,6 @@ class Sound(unittest.TestCase):
 BUSY_PAGE = """
     window.sinceBlock = 0
     performance.now = () => 60000 + 1000 * (window.studio?.currentTime ?? 0) + sinceBlock
-    const onFrame = requestAnimationFrame
-    window.requestAnimationFrame = draw => onFrame(() => draw(performance.now()))
     Object.defineProperty(Event.prototype, "timeStamp", { get: () => performance.now() - 70 })"""
 
 
@@ -176,7 +174,7 @@ class Clock(unittest.TestCase):
             with self.subTest(stamp):
                 self.expect_delay(190, f"outputLatency: 0.18, getOutputTimestamp: () => ({stamp})")
 
-    def test_a_live_context_runs_the_chase_and_a_key_wakes_it(self):
+    def test_a_live_context_runs_the_chase_and_space_wakes_it(self):
         open_game(LIVE)
         browser.press("l")
         browser.press(" ")
@@ -184,7 +182,8 @@ class Clock(unittest.TestCase):
 
         # A phone does this when a call comes.
         browser.run("live.suspend()")
-        browser.press("f")
+        browser.wait_for("document.querySelector('[aria-label=Paused]')")
+        browser.press(" ")
         browser.wait_for("live.state === 'running'")
 
         # Nobody runs, so the first phrase is a stumble. A busy machine may say so late, never early.
@@ -211,6 +210,35 @@ class Cuts(unittest.TestCase):
         browser.press("f")
         browser.wait_for("live.state === 'running'")
         self.assertIn("Carry on", browser.text(".deck"))
+
+    def test_a_cut_that_is_over_at_once_still_pauses_the_chase(self):
+        self.set_off()
+        browser.run("""
+            live.addEventListener("statechange", () => setTimeout(() => live.resume()), { once: true })
+            live.suspend()""")
+        time.sleep(1)
+        self.assertEqual(browser.text("#caption"), CUT)
+
+    def test_sound_has_three_seconds_to_start(self):
+        open_game(LIVE + """
+            window.AudioContext = class extends AudioContext {
+                constructor(options) { super(options); this.suspend() }
+                resume() { return new Promise(() => {}) }
+                allow() { return super.resume() }
+            }""")
+        browser.press("l")
+        for _ in range(2):
+            pressed = time.monotonic()
+            browser.press(" ")
+            browser.wait_for_drawing()
+            browser.wait_for("document.querySelector('[aria-label=Paused]')")
+            self.assertGreater(time.monotonic() - pressed, 2.99)
+            self.assertEqual(browser.text("#caption"), CUT)
+
+        browser.run("void setTimeout(() => live.allow(), 2000)")
+        browser.press(" ")
+        browser.wait_for("live.currentTime > 2")
+        self.assertEqual(browser.text("#caption"), "Two bars behind. Listen.")
 
 
 if __name__ == "__main__":

@@ -34,3 +34,8 @@ window.AudioContext = class extends OfflineAudioContext {
     })
   }
 }
+
+// The page's clock stands still, or a test that held the music's would be taken for a cut.
+performance.now = () => 60000
+const onFrame = requestAnimationFrame
+window.requestAnimationFrame = draw => onFrame(() => draw(performance.now()))

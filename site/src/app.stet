@@ -3,6 +3,7 @@ import ./audio/web_speaker { WebSpeaker }
 import ./controls
 import ./game
 import ./guide
+import ./measuring
 import ./panels/button { CommandButton }
 import ./panels/delay { Delay, DelayTitle }
 import ./panels/help { Help }
@@ -36,6 +37,7 @@ claim never uses Speaker.hush except [
   game.resume,
   game.show_menu,
   game.measure_delay,
+  measuring.abandon,
 ]
 
 // As an application, the game is given the letter keys that a screen reader would otherwise take.

@@ -10,13 +10,20 @@ import ./rules/hearing { Clocks }
 
 with test_tabs, Device = FakeDevice { opened: Clock.now() }, Speaker = DeviceSpeaker {}
 
-shared port Device = FakeDevice { cut, restore, clocks }
+shared port Device = FakeDevice { cut, freeze, restore, clocks }
 
 // The music's clock stands still for as long as the sound is cut. Times are by the page's clock.
-type FakeDevice { opened: Moment, cut_at: Int? = none, silent_ms: Int = 0 }
+type FakeDevice { opened: Moment, cut_at: Int? = none, silent_ms: Int = 0, stops: Int = 0 }
 
 fn FakeDevice.page_time(self) -> Int { (Clock.now() - @opened).ms() }
-fn FakeDevice.cut(edit self) { @cut_at = @page_time() }
+
+// The browser reports a cut, but not a freeze.
+fn FakeDevice.freeze(edit self) { @cut_at = @page_time() }
+
+fn FakeDevice.cut(edit self) {
+  @freeze()
+  @stops += 1
+}
 
 fn FakeDevice.restore(edit self) {
   cut_at = @cut_at.take() else panic("the sound wasn't cut")
@@ -25,7 +32,12 @@ fn FakeDevice.restore(edit self) {
 
 fn FakeDevice.clocks(self) -> Clocks {
   page_time = @page_time()
-  Clocks { sent: 5000 + (@cut_at else page_time) - @silent_ms, latency: 0, page_time }
+  Clocks {
+    sent: 5000 + (@cut_at else page_time) - @silent_ms,
+    latency: 0,
+    page_time,
+    stops: @stops,
+  }
 }
 
 type DeviceSpeaker {}
@@ -52,6 +64,11 @@ fn is_told(tab: BrowserTab, words: Str) -> Bool {
   last_said() == words and tab.texts(role(:status)) == [words]
 }
 
+// The fake's clocks lag during a wait, so this takes a frame's time at most with each.
+fn let_pass(ms: Int) {
+  for gone in 0..ms by 250 { wait(Duration.from_ms(min(250, ms - gone))) }
+}
+
 // Takes each step of the latest phrase that's due by `time`.
 fn run_until(tab: BrowserTab, time: Int) {
   lag = gap_by_ear() + saved_delay
@@ -72,12 +89,12 @@ test "a cut pauses the chase until Space, which takes the whole phrase again" {
   expect tab.texts(css("#score")) == ["180"]
   hushes = Speaker.hush.calls.size
   Device.cut()
-  wait(1s)
+  let_pass(1000)
   expect is_told(tab, chase_cut) and Speaker.hush.calls.size == hushes + 1
 
   Device.restore()
   tab.press("f")
-  wait(10s)
+  let_pass(10_000)
   expect is_told(tab, chase_cut) and tab.is_visible("Carry on")
 
   tab.press("space")
@@ -108,9 +125,9 @@ test "no cut costs a slip or any ground, whenever it comes and however short it 
     for key in ["f", "j", "f"] { tab.press(key) }
   }
 
-  wait(Duration.from_ms(length_ms))
+  let_pass(length_ms)
   Device.restore()
-  wait(Duration.from_ms(max(0, 1000 - length_ms)))
+  let_pass(1000 - length_ms)
   expect is_told(tab, chase_cut)
 
   tab.press("space")
@@ -120,11 +137,22 @@ test "no cut costs a slip or any ground, whenever it comes and however short it 
   expect is_told(tab, "Gaining.") and tab.texts(css("#score")) == ["140"]
 }
 
+test "a cut that the browser doesn't report is noticed within a second too" {
+  is_measuring = each(false, true)
+  tab = open_at_haraka()
+  if is_measuring { tab.press("d") }
+  tab.press("space")
+  let_pass(9000)
+  Device.freeze()
+  let_pass(1000)
+  expect is_told(tab, if is_measuring { check_cut } else { chase_cut })
+}
+
 test "sound that takes two seconds to start isn't a cut" {
   tab = open_at_haraka()
   Device.cut()
   tab.press("space")
-  wait(2s)
+  let_pass(2000)
   Device.restore()
   echo(tab, lag: saved_delay)
   expect is_told(tab, "Gaining.") and tab.texts(css("#score")) == ["140"]
@@ -138,9 +166,9 @@ test "sound that hasn't started three seconds after Space is a cut, each time" {
   Device.cut()
   for _ in 0..2 {
     tab.press("space")
-    wait(2900ms)
+    let_pass(2900)
     expect not is_told(tab, words)
-    wait(350ms)
+    let_pass(350)
     expect is_told(tab, words)
   }
 
@@ -153,10 +181,10 @@ test "a cut during the unison skips to the results, and the best score is kept" 
   tab = open_at_haraka()
   tab.press("space")
   for _ in 0..14 { echo(tab, lag: saved_delay) }
-  wait(5s)
+  let_pass(5000)
   expect is_told(tab, "Caught it!")
   Device.cut()
-  wait(1s)
+  let_pass(1000)
   expect last_said().starts_with("112 of 112 steps, for 11,480 points.")
   expect tab.texts(css("h1")) == ["You caught the cart!"]
   tab.press("escape")
@@ -165,7 +193,7 @@ test "a cut during the unison skips to the results, and the best score is kept" 
 
 test "a cut ends the sound check, drops the rest of its knocks and keeps the old delay" {
   knocks_heard = each(1, 10, 12)
-  length = each(10ms, 1s)
+  length_ms = each(10, 1000)
   tab = open_at_haraka()
   for key in ["d", "space"] { tab.press(key) }
   for knock in last_music()[..knocks_heard] {
@@ -175,9 +203,9 @@ test "a cut ends the sound check, drops the rest of its knocks and keeps the old
 
   hushes = Speaker.hush.calls.size
   Device.cut()
-  wait(length)
+  let_pass(length_ms)
   Device.restore()
-  wait(1s - length)
+  let_pass(1000 - length_ms)
   expect is_told(tab, check_cut) and Speaker.hush.calls.size == hushes + 1
   listen_until(music_time() + 11_000)
   expect is_told(tab, check_cut) and tab.value("Extra milliseconds") == "70"

@@ -9,8 +9,10 @@ import ./rules/chase { Chase }
 import ./rules/hearing { Clocks }
 import ./rules/round { Footfall }
 import ./rules/route { Foot, Hit }
+import ./rules/watch { Sound }
 import ./scene/camera { Camera }
 import ./settings
+import ./watching
 import ./words
 
 pub type Stage = menu | running | paused | finished | delay
@@ -38,11 +40,12 @@ fn heard_now(clocks: Clocks) -> Int { clocks.heard_at(clocks.page_time, settings
 fn quiet_speaker() -> Clocks? {
   Speaker.wake()
   Speaker.hush()
-  clocks = Speaker.clocks()
-  if clocks is none {
+  clocks = Speaker.clocks() else {
     guide.announce("This browser can't make sound, and the game needs it.")
+    return none
   }
 
+  watching.start(clocks)
   clocks
 }
 
@@ -67,14 +70,14 @@ fn enter(next: Stage) {
 }
 
 // During the ending there's nothing to come back to, so this skips to the results.
-pub fn pause() {
+pub fn pause(news: Str = "Paused.") {
   // The chase doesn't go on in silence.
   claim enter(:paused) called or enter(:finished) called
 
   Speaker.hush()
   if @chase.is_over() { return finish() }
   enter(:paused)
-  guide.announce("Paused. Space takes this phrase again, and Escape gives up.")
+  guide.announce("{news} Space takes this phrase again, and Escape gives up.")
 }
 
 pub fn resume() {
@@ -164,11 +167,14 @@ fn try_out(foot: Foot) -> Footfall {
 }
 
 // Returns whether the phrase has been judged.
-pub fn advance(heard: Int, earliest: Int) -> Bool {
+pub fn advance(sound: Sound, heard: Int, earliest: Int) -> Bool {
+  // No phrase is judged while the player may be hearing silence.
+  claim before Chase.advance(_, _, _) { sound == :playing }
+
   // No phrase is lined up without its music.
   claim after Chase.advance(_, _, _) returned true { sound_cue called }
 
-  is_judged = @chase.advance(heard, earliest)
+  is_judged = sound == :playing and @chase.advance(heard, earliest)
   if is_judged { sound_cue() }
   is_judged
 }
@@ -180,8 +186,11 @@ task follow_music {
     // This goes by when the frame began, since any taps after that have yet to be handled.
     began = await Window.next_frame()
     clocks = Speaker.clocks() else continue
+    sound = watching.look(clocks)
+    if sound == :cut { return pause(news: "The sound stopped.") }
+
     heard = clocks.heard_at(began.round().to_int_clamped(), settings.extra_delay)
-    if advance(heard, clocks.earliest()) {
+    if advance(sound, heard, clocks.earliest()) {
       guide.announce(words.for_cue(@chase))
       if @chase.is_over() { keep_score() }
     }

@@ -5,6 +5,7 @@ import ./guide
 import ./rules/hearing { Clocks }
 import ./rules/sound_check { SoundCheck }
 import ./settings
+import ./watching
 
 pub var check: SoundCheck? = none
 
@@ -32,12 +33,22 @@ task await_last_knock {
   loop {
     began = await Window.next_frame()
     clocks = Speaker.clocks() else continue
+    sound = watching.look(clocks)
+    if sound == :cut { return abandon() }
+
     heard = clocks.heard_at(began.round().to_int_clamped(), 0)
-    if @check is some(check) and heard >= check.ends() {
+    if sound == :playing and @check is some(check) and heard >= check.ends() {
       conclude(check)
       return stop()
     }
   }
+}
+
+// The knocks that are left would otherwise play when the sound came back.
+pub fn abandon() {
+  Speaker.hush()
+  stop()
+  guide.announce("The sound stopped, so nothing has changed. Space tries again.")
 }
 
 fn conclude(finished: SoundCheck) {

@@ -10,6 +10,7 @@ import ./voices { Voice, sample_rate }
 data Rig { context: AudioContext, sounds: List<AudioBuffer>, street: GainNode, bus: GainNode }
 
 var rig: Rig? = none
+var stops = 0
 
 pub data WebSpeaker {}
 
@@ -44,6 +45,18 @@ action resume(context: AudioContext) {
 
   // If the browser refuses, the music's clock stays stopped, and the next key press tries again.
   await context.resume() catch _ {}
+}
+
+// These are counted as they happen, since the sound can go and come back between two frames.
+task count_stops {
+  run while @rig is not none
+
+  context = @rig?.context else return
+  loop {
+    was_running = context.state == :running
+    _ = await context.next_statechange()
+    if was_running and context.state != :running { @stops += 1 }
+  }
 }
 
 fn build_rig() -> Rig {
@@ -124,7 +137,7 @@ fn read_clocks() -> Clocks? {
   reported = context.base_latency
     + (if context.supports("outputLatency") { context.output_latency } else { 0.0 })
   latency = measured_latency(context, sent, page_time) else (reported * 1000.0)
-  Clocks { sent: whole(sent), latency: whole(latency), page_time: whole(page_time) }
+  Clocks { sent: whole(sent), latency: whole(latency), page_time: whole(page_time), stops: @stops }
 }
 
 // `current_time` moves in jumps, and the output's own timestamp smooths those out. It's stale while

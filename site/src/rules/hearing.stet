@@ -7,8 +7,9 @@ const handover_ms = 120
 pub type ExtraDelay = Int where -100 <= it <= 500
 
 // The two clocks at one instant. The music has been `sent` up to a point, and the browser says that
-// it takes `latency` to come out. `page_time` is the clock that stamps key presses.
-pub data Clocks { sent: Int, latency: Int, page_time: Int }
+// it takes `latency` to come out. `page_time` is the clock that stamps key presses. `stops` counts
+// the times that the browser has said that the music's clock stopped.
+pub data Clocks { sent: Int, latency: Int, page_time: Int, stops: Int = 0 }
 
 // The point in the music that was reaching the player's ears at `stamp`, by the page's clock.
 pub fn Clocks.heard_at(self, stamp: Int, extra: ExtraDelay) -> Int {
