@@ -4,7 +4,7 @@ import ./audio/note { Note }
 import ./audio/speaker { Speaker }
 import ./ears {
   cart_strikes, echo, gap_by_ear, last_music, last_said, last_signal, listen_until, music_time,
-  open_game, wait_until,
+  open_at_haraka, wait_until,
 }
 import ./rules/hearing { Clocks }
 
@@ -53,12 +53,6 @@ DeviceSpeaker is Speaker {
 const saved_delay = 70
 const chase_cut = "The sound stopped. Space takes this phrase again, and Escape gives up."
 const check_cut = "The sound stopped, so nothing has changed. Space tries again."
-
-fn open_at_haraka() -> BrowserTab {
-  tab = open_game("/?route=42")
-  tab.store(:local, "settings", `{"pace": "run", "extra_delay": 70, "is_dark": true}`)
-  tab
-}
 
 fn is_told(tab: BrowserTab, words: Str) -> Bool {
   last_said() == words and tab.texts(role(:status)) == [words]

@@ -34,6 +34,13 @@ pub fn open_game(address: Str = "/?route=7") -> BrowserTab {
   tab
 }
 
+// Route 42, with a saved delay of 70 ms. The lights are out, which makes a test quicker.
+pub fn open_at_haraka() -> BrowserTab {
+  tab = open_game("/?route=42")
+  tab.store(:local, "settings", `{"pace": "run", "extra_delay": 70, "is_dark": true}`)
+  tab
+}
+
 pub fn music_time() -> Int {
   Speaker.clocks()?.sent else panic("the speaker has no clock")
 }
