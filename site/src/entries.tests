@@ -2,6 +2,7 @@
 import test_tabs { BrowserTab, css, role }
 import ./audio/speaker { Speaker }
 import ./ears { FakeSpeaker, open_at_haraka }
+import ./rules/route
 
 with test_tabs, Speaker = FakeSpeaker()
 
@@ -55,4 +56,100 @@ test "Escape answers a typed delay before it goes back" {
   tab = open_at_haraka()
   tab.press("d")
   expect answers(tab, delay_field, typed, "escape") == ["{answer} {going_back}"]
+}
+
+table WayOut | press: Str {
+  enter      | "enter"
+  tab        | "tab"
+  shift_tab  | "shift+tab"
+}
+
+type Spelling = plain | padded | with_commas | full_width | arabic | fraction | with_unit | blank
+type Number = Int where -200 <= it <= 10_100
+data Typing { number: Number, spelling: Spelling, way_out: WayOut }
+
+fn in_digits(number: Int, digits: Str, minus: Str) -> Text {
+  var text = "{number}".replace("-", minus)
+  for value, digit in digits.split(' ').list() { text = text.replace("{value}", digit) }
+  text
+}
+
+// The text, and whether it's a whole number.
+fn spelled(number: Int, spelling: Spelling) -> (Text, Bool) {
+  match spelling {
+    :plain => ("{number}", true)
+    :padded => (if number < 0 { " -0{-number} " } else { " +0{number} " }, true)
+    :with_commas => (number.with_commas(), true)
+    :full_width => (in_digits(number, "０ １ ２ ３ ４ ５ ６ ７ ８ ９", "－"), true)
+    :arabic => (in_digits(number, "٠ ١ ٢ ٣ ٤ ٥ ٦ ٧ ٨ ٩", "−"), true)
+    :fraction => ("{number}.5", false)
+    :with_unit => ("{number} ms", false)
+    :blank => ("", false)
+  }
+}
+
+test "whatever route is typed, the one that's told and shown is the one that's run" (
+  typings: [Typing; 3],
+) {
+  tab = open_at_haraka()
+  var in_use = 42
+  for typing in typings {
+    (text, is_whole) = spelled(typing.number, typing.spelling)
+    is_good = is_whole and 1 <= typing.number <= 9999
+    if is_good { in_use = typing.number }
+    refusal = "A route is a whole number from 1 to 9,999. Still route {in_use}."
+    expect answers(tab, "Route", text, typing.way_out.press)
+      == [if is_good { "Route {in_use}." } else { refusal }]
+    expect tab.value("Route") == "{in_use}" and tab.address() == "/?route={in_use}"
+  }
+
+  tab.press("space")
+  expect ears.cart_strikes().map(it => it.pitch)
+    == route.compose(in_use, :run).phrases[0].hits.map(it => it.pitch)
+}
+
+test "whatever delay is typed, the one that's told and shown is the one that's saved" (
+  typings: [Typing; 3],
+) {
+  tab = open_at_haraka()
+  tab.press("d")
+  var in_use = 70
+  for typing in typings {
+    (text, is_whole) = spelled(typing.number, typing.spelling)
+    is_good = is_whole and -100 <= typing.number <= 500
+    if is_good { in_use = typing.number }
+    refusal = "The delay is a whole number from minus 100 to 500. Still allowing"
+    expect answers(tab, delay_field, text, typing.way_out.press)
+      == ["{if is_good { "Allowing" } else { refusal }} for {in_use} milliseconds."]
+    expect tab.value(delay_field) == "{in_use}"
+  }
+
+  tab.reload()
+  tab.press("d")
+  expect tab.value(delay_field) == "{in_use}"
+}
+
+test "the first and last routes are confirmed, and so is the one that's already in use" {
+  tab = open_at_haraka()
+  for (typed, route) in [("42", 42), ("1", 1), ("9,999", 9999)] {
+    expect answers(tab, "Route", typed, "enter") == ["Route {route}."]
+  }
+}
+
+test "the button for going back answers a typed delay, as Escape does" {
+  (typed, answer) = each(("abc", delay_refused), ("−50", "Allowing for -50 milliseconds."))
+  tab = open_at_haraka()
+  tab.press("d")
+  expect answers(tab, delay_field, typed, each("escape", "Back to the start"))
+    == ["{answer} {going_back}"]
+}
+
+test "a field that's left unedited gets no answer" {
+  tab = open_at_haraka()
+  for key in ["enter", "tab"] { tab.press_in("Route", key) }
+  expect Speaker.say.calls.is_empty()
+  tab.press("d")
+  expect answers(tab, delay_field, "600", "enter") == [delay_refused]
+  tab.press_in(delay_field, "escape")
+  expect ears.last_said() == going_back
 }
