@@ -84,7 +84,8 @@ view Options() {
           class="ghost small"
           aria-pressed={settings.is_dark}
         />
-        :menu if game.stage == :delay => <CommandButton command={command} class="ghost small"/>
+        // Like Escape, this leaves the focus in the field, so a typed delay's answer isn't cut off.
+        :menu if game.stage == :delay => <CommandButton command={command} class="ghost small" on.mousedown.prevent={}/>
         :pause | :help | :delay => <CommandButton command={command} class="ghost small"/>
         else => {}
       }

@@ -1,5 +1,6 @@
 // Everything has a key and answers aloud, so that the whole game can be played without looking.
 import widgets/shortcuts
+import ./entries
 import ./game
 import ./guide
 import ./rules/pace { Pace }
@@ -40,11 +41,14 @@ var has_been_welcomed = false
 
 pub fn run(command: Command) {
   @has_been_welcomed = true
+
+  // A command may take away a field that's being typed in, which then never hears that it was left.
+  answer = entries.settle()
   match command {
     :start | :again => game.start()
     :pause => game.pause()
     :resume => game.resume()
-    :menu => game.show_menu()
+    :menu => game.show_menu(answer)
     :help => open_help()
     :delay => game.show_delay()
     :measure => game.measure_delay()

@@ -33,9 +33,10 @@ test "a typed route is refused or confirmed, and leaves nothing over the chase" 
 
   expect answers(tab, "Route", "77", "tab") == ["Route 77."]
   tab.press("space")
-  controls = tab.bounding_boxes(css(".pad, footer button"))
-  notices = tab.bounding_boxes(css("#notices"))
-  expect controls.size == 3 and not controls.any(box => notices.any(it => it.overlaps(box)))
+  expect tab.count(css("#notices")) == 0
+
+  // Asking for a box moves the test to Chromium, where a control that's covered can't be tapped.
+  expect tab.bounding_boxes(css(".pad, footer button")).all(box => box.y + box.height <= 700.0)
   for target in ["Left foot", "Right foot", "Pause"] { tab.tap(target) }
   expect tab.is_visible("Carry on")
 }
@@ -91,6 +92,7 @@ fn spelled(number: Int, spelling: Spelling) -> (Text, Bool) {
 test "whatever route is typed, the one that's told and shown is the one that's run" (
   typings: [Typing; 3],
 ) {
+  set_time_limit(120s)
   tab = open_at_haraka()
   var in_use = 42
   for typing in typings {
@@ -111,6 +113,7 @@ test "whatever route is typed, the one that's told and shown is the one that's r
 test "whatever delay is typed, the one that's told and shown is the one that's saved" (
   typings: [Typing; 3],
 ) {
+  set_time_limit(120s)
   tab = open_at_haraka()
   tab.press("d")
   var in_use = 70

@@ -94,14 +94,16 @@ pub fn resume() {
   guide.announce("{@chase.lead.gap.words} behind. Listen.")
 }
 
-pub fn show_menu() {
+// Any `news` is said first.
+pub fn show_menu(news: Text?) {
   claim enter(:menu) called
 
   Speaker.hush()
   @chase = new_chase(0)
   @shot = Camera {}
   enter(:menu)
-  guide.announce("Back at the Tusks. Press Space to run.")
+  back = "Back at the Tusks. Press Space to run."
+  guide.announce(if news is some(first) { "{first} {back}" } else { back })
 }
 
 pub fn show_delay() {

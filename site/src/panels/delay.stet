@@ -1,8 +1,8 @@
 // The screen that measures the speaker's delay.
-import ../measuring
-import ../rules/hearing { ExtraDelay }
+import ../entries
 import ../settings
 import ./button { CommandButton }
+import ./number_field { NumberField }
 import ./running { Pad }
 
 pub view DelayTitle() {
@@ -19,19 +19,8 @@ pub view Delay() {
       <CommandButton command={:measure} class="primary"/>
       <label>
         "Extra milliseconds"
-        <input
-          value={settings.extra_delay}
-          on.change={settings.set_extra_delay(value)}
-          on.keydown.escape={keep_typed(value)}
-          on.keydown.enter={Window.focus("game")}
-        />
+        <NumberField in_use={settings.extra_delay} on.entry={entries.hold(:delay(value))}/>
       </label>
     </div>
   </section>
-}
-
-// Escape takes the field away, and one that's removed sends no change.
-fn keep_typed(text: Str) {
-  number = text.trim().to_int() else return
-  if ExtraDelay.of(number) is some(delay) { settings.set_extra_delay(delay) }
 }

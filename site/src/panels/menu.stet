@@ -1,8 +1,10 @@
 // The first screen, where the pace and the route are chosen.
 import ../controls
+import ../entries
 import ../rules/pace { Pace }
 import ../settings
 import ./button { CommandButton }
+import ./number_field { NumberField }
 
 pub view Title() {
   <hgroup class="title">
@@ -35,11 +37,10 @@ pub view Menu() {
       <CommandButton command={:start} class="primary"/>
       <label>
         "Route"
-        <input
+        <NumberField
           inputmode="numeric"
-          value={settings.seed}
-          on.change={settings.choose_route(value)}
-          on.keydown.enter={Window.focus("game")}
+          in_use={settings.seed}
+          on.entry={entries.hold(:route(value))}
         />
       </label>
       <CommandButton command={:new_route}/>
