@@ -7,7 +7,7 @@ window.AudioContext = class extends OfflineAudioContext {
 
   constructor() {
     // The rate differs from the voices' own, as it does on most machines.
-    super({ numberOfChannels: 2, length: 16 * 48000, sampleRate: 48000 })
+    super({ numberOfChannels: 2, length: (window.tapeSeconds ?? 16) * 48000, sampleRate: 48000 })
     window.studio = this
   }
 
@@ -24,10 +24,14 @@ window.AudioContext = class extends OfflineAudioContext {
     await stopped
   }
 
+  playOut() {
+    this.#roll()
+    return this.#recording
+  }
+
   // Each ear's samples, as 32-bit floats in base64.
   async finish() {
-    this.#roll()
-    const sound = await this.#recording
+    const sound = await this.playOut()
     return [0, 1].map(ear => {
       const bytes = new Uint8Array(sound.getChannelData(ear).buffer)
       return btoa(Array.from(bytes, byte => String.fromCharCode(byte)).join(""))
