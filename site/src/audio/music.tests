@@ -1,7 +1,8 @@
 import ../rules/lead { Cue, Verdict }
 import ../rules/pace { Pace }
-import ../rules/route { Seed }
+import ../rules/route { District, Key, Phrase, Seed }
 import ../rules/runs { chase_after, run_phrase }
+import ./loudness { Meter }
 import ./voices { Voice, hertz }
 
 fn times_of(voice: Voice, chase: Chase) -> List<Int> {
@@ -20,6 +21,56 @@ test "drums, strings and horns gather street by street" {
     expect [Voice.shaker, :bass_drum, :oud, :horn].map(it => times_of(it, chase).size > 0)
       == expected
   }
+}
+
+// For each key and district, one phrase that has every hit that any route has there.
+fn all_hits(pace: Pace) -> List<(Key, Phrase)> {
+  var found = Map<(Key, District), Set<Hit>>()
+  for seed in 1..=9999 {
+    composed = route.compose(seed, pace)
+    for phrase in composed.phrases {
+      edit hits = found.get_or_insert((composed.key, phrase.district), Set())
+      for hit in phrase.hits { hits.add(hit) }
+    }
+  }
+
+  found.map((place, hits) => (place.0, Phrase { district: place.1, street: "", hits: hits.keys() }))
+}
+
+// The rule is 6 dB. The meter doesn't hear the walls, or the knock before, so it's left one more.
+test "every knock of every route is well over the band, at every gap and pace" {
+  set_time_limit(120s)
+  pace = each(Pace.jog, :run, :sprint)
+  var meter = Meter()
+  for (key, phrase) in all_hits(pace) {
+    for gap in Gap.all {
+      round = Round(phrase, pace, gap, pace.ms(16))
+      backing = band.accompany(round, key, 0)
+      for knock in cart(round) {
+        expect meter.decibels([knock], knock.at) - meter.decibels(backing, knock.at) >= 7.0
+      }
+    }
+  }
+}
+
+test "the band is louder in each street than in the last, and the cart at each closer gap" {
+  set_time_limit(120s)
+  pace = each(Pace.jog, :run, :sprint)
+  composed = route.compose(each(1, 42, 777), pace)
+  var meter = Meter(), bands = List<F64>(), carts = List<F64>()
+  for street in 0..5 {
+    round = Round(composed.phrases[3 * street], pace, :two_bars, pace.ms(16))
+    backing = band.accompany(round, composed.key, 0)
+    levels = List.filled_by(pace.ms(16) / 100, i => meter.decibels(backing, round.starts + 100 * i))
+    bands.push(10.0 * levels.sum(level => 10.0.pow(level / 10.0)).log10())
+  }
+
+  for gap in Gap.all {
+    carts.push(meter.decibels(cart(Round(composed.phrases[0], pace, gap, 0)), 0))
+  }
+
+  for i in 1..bands.size { expect bands[i] > bands[i - 1] + 0.5 }
+  for i in 1..carts.size { expect carts[i] > carts[i - 1] + 0.5 }
 }
 
 test "the pulse runs on unbroken from round to round, as the gap closes" {
