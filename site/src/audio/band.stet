@@ -10,15 +10,17 @@ import ./voices { Voice }
 // `degrees` are the notes that it goes through, for an instrument that's tuned.
 data Part { joins: District, voice: Voice, bar: Text, volume: Int, degrees: List<Int> = [] }
 
+// The volumes look small beside the cart's, but these notes ring on and add up, where a knock dies
+// away. There's least room on the quay's first beat, under a high plank.
 const parts: List<Part> = [
   Part { joins: :tusks, voice: :shaker, bar: "9.3.6.3.7.3.6.3.", volume: 34 },
-  Part { joins: :market, voice: :bass_drum, bar: "9.......7.......", volume: 40 },
-  Part { joins: :market, voice: :hand_drum, bar: "....8..3....8.43", volume: 20 },
+  Part { joins: :market, voice: :bass_drum, bar: "9.......7.......", volume: 20 },
+  Part { joins: :market, voice: :hand_drum, bar: "....8..3....8.43", volume: 15 },
   Part {
     joins: :old_town,
     voice: :oud,
     bar: "9.....6.....7...",
-    volume: 36,
+    volume: 12,
     degrees: [-5, -2, -5],
   },
   Part { joins: :fort, voice: :shaker, bar: ".3.4.3.5.3.4.3.6", volume: 20 },
@@ -26,10 +28,10 @@ const parts: List<Part> = [
     joins: :fort,
     voice: :oud,
     bar: "..56..56..56.567",
-    volume: 18,
+    volume: 11,
     degrees: [10, 8, 12, 10, 8],
   },
-  Part { joins: :quay, voice: :bass_drum, bar: "....6.......6.4.", volume: 34 },
+  Part { joins: :quay, voice: :bass_drum, bar: "....6.......6.4.", volume: 20 },
 ]
 
 pub spec fn is_in_band(note: Note) -> Bool {
@@ -74,11 +76,11 @@ fn repeat(part: Part, round: Round, key: Key, cued: Int) -> List<Note> {
 
 // One ship is heard from the fort, and on the quay another answers it.
 fn horns(round: Round, key: Key) -> List<Note> {
-  far = Note { at: round.starts, voice: :horn, pitch: key.pitch(-5), volume: 11, pan: 25 }
+  far = Note { at: round.starts, voice: :horn, pitch: key.pitch(-5), volume: 4, pan: 25 }
   answer = Note { ..far, at: far.at + round.pace.ms(bar_ticks), pitch: key.pitch(-2), pan: -25 }
   match round.phrase.district {
     :fort => [far]
-    :quay => [Note { ..far, volume: 18 }, Note { ..answer, volume: 14 }]
+    :quay => [Note { ..far, volume: 5 }, Note { ..answer, volume: 5 }]
     else => []
   }
 }

@@ -85,10 +85,10 @@ proof fn parts_are_distinct(knocks: [Note], signal: [Note], rings: [Note], backi
 }
 
 table cart_volume(gap: Gap) -> Int {
-  :three_bars => 70
-  :two_bars   => 80
-  :one_bar    => 90
-  :one_beat   => 100
+  :three_bars => 80
+  :two_bars   => 90
+  :one_bar    => 100
+  :one_beat   => 110
 }
 
 fn cart(round: Round) -> List<Note> {
