@@ -33,7 +33,8 @@ pub fn Watch.look(edit self, now: Clocks) -> Sound {
   }
 
   // A silence is timed from its beginning, however often it's looked at.
-  claim if now.sent == old @moved.sent { identical(self, old self) }
+  claim if now.sent == old @moved.sent or now.sent < @first_note { identical(self, old self) }
+  claim if result != :cut and now.sent >= @first_note { @moved.sent == now.sent }
 
   behind = (now.page_time - @moved.page_time) - (now.sent - @moved.sent)
   allowed = if @moved.sent < @first_note { slow_start_ms } else { standstill_ms }
