@@ -85,7 +85,11 @@ view Options() {
           aria-pressed={settings.is_dark}
         />
         // Like Escape, this leaves the focus in the field, so a typed delay's answer isn't cut off.
-        :menu if game.stage == :delay => <CommandButton command={command} class="ghost small" on.mousedown.prevent={}/>
+        :menu if game.stage == :delay => <CommandButton
+          command={command}
+          class="ghost small"
+          on.mousedown.prevent={}
+        />
         :pause | :help | :delay => <CommandButton command={command} class="ghost small"/>
         else => {}
       }

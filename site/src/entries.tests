@@ -49,7 +49,9 @@ test "a typed delay is refused or confirmed" {
     expect tab.value(delay_field) == "70"
   }
 
-  expect answers(tab, delay_field, "500", "enter") == ["Allowing for 500 milliseconds."]
+  for typed in ["500", "0"] {
+    expect answers(tab, delay_field, typed, "enter") == ["Allowing for {typed} milliseconds."]
+  }
 }
 
 test "Escape answers a typed delay before it goes back" {
