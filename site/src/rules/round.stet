@@ -159,7 +159,7 @@ pub fn Round.landed(self) -> Int { @marks.count(mark => mark is :landed(_)) }
 spec fn Round.marked(self, kind: Mark) -> Int { @marks.count(mark => mark == kind) }
 
 // When each step that's still owed was due.
-fn Round.misses(self) -> List<Int> {
+pub fn Round.misses(self) -> List<Int> {
   claim result.size == @marked(:owed)
   claim every i in 0..@marks.size { @marks[i] != :owed or result.has(@due(@phrase.hits[i])) }
   claim every time in result {
@@ -181,10 +181,12 @@ spec fn count_apart(times: [Int], others: [Int], pace: Pace) -> Int {
 }
 
 // This reaches a tap that was meant for the eighth note on either side of a step.
+pub fn is_mistimed(tap: Int, due: Int, pace: Pace) -> Bool { 2 * (tap - due).abs() <= pace.ms(3) }
+
 fn count_near(times: [Int], others: [Int], pace: Pace) -> Int {
   claim result + count_apart(times, others, pace) == times.size
 
-  times.count(time => others.any(other => 2 * (time - other).abs() <= pace.ms(3)))
+  times.count(time => others.any(other => is_mistimed(time, other, pace)))
 }
 
 // A badly timed tap is both a stray and a miss, but it's only one slip.
