@@ -31,6 +31,8 @@ pub var best_before = 0
 pub var shot = Camera {}
 
 fn new_chase(earliest: Int) -> Chase {
+  claim result.round.gap == :two_bars
+
   Chase(route.compose(settings.seed, settings.pace), earliest)
 }
 

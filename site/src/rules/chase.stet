@@ -3,7 +3,7 @@
 // Sound is sent to the speaker before it's heard, so there are two moments that could be called
 // now. `heard` is the point in the music that has reached the player, and `earliest` is the first
 // point at which something new can still be played.
-import ./lead { Cue, Lead }
+import ./lead { Cue, Gap, Lead }
 import ./pace { bar_ticks, beat_ticks }
 import ./round { Footfall, Round }
 import ./route { Foot, Route }
@@ -35,12 +35,12 @@ pub type Chase {
   claim @cue is :caught | :escaped or @cue.tells() == @done.last()?.verdict()
   claim if @cue == :gaining { @lead.is_gaining }
 
-pub fn Chase.new(take route: Route, earliest: Int) -> Chase {
+pub fn Chase.new(take route: Route, earliest: Int, gap: Gap = :two_bars) -> Chase {
   claim result.route == route and result.done.is_empty() and result.round.is_fresh()
-  claim result.round.gap == :two_bars and not result.lead.is_gaining
+  claim result.round.gap == gap and not result.lead.is_gaining
   claim result.cue == :set_off and result.cued == earliest
 
-  lead = Lead {}
+  lead = Lead { gap }
   round = Round(route.phrases[0], route.pace, lead.gap, earliest + route.pace.ms(2 * bar_ticks))
   Chase { route, done: [], lead, cue: :set_off, cued: earliest, round }
 }
