@@ -8,8 +8,10 @@ import ./panels/button { CommandButton }
 import ./panels/delay { Delay, DelayTitle }
 import ./panels/help { Help }
 import ./panels/menu { Menu, Title }
+import ./panels/rehearsal { BetweenTries, Trying }
 import ./panels/results { Outcome, Results }
 import ./panels/running { Figures, Paused, Running }
+import ./rehearsing
 import ./rules/chase { Chase }
 import ./rules/hearing { Clocks }
 import ./scene/scene { Scene }
@@ -28,7 +30,7 @@ claim before Chase.replay(_, earliest) { Clocks.earliest returned earliest }
 
 // These are the callers that go on to play the new round's music.
 claim never uses Chase.advance except [game.advance]
-claim never uses Chase.replay except [game.resume]
+claim never uses Chase.replay except [game.resume, rehearsing.try_phrase]
 
 // A hush drops notes whose steps would still be owed, so it's kept for starting and stopping.
 claim never uses Speaker.hush except [
@@ -38,6 +40,8 @@ claim never uses Speaker.hush except [
   game.show_menu,
   game.measure_delay,
   measuring.abandon,
+  rehearsing.try_phrase,
+  rehearsing.stop,
 ]
 
 // As an application, the game is given the letter keys that a screen reader would otherwise take.
@@ -63,6 +67,8 @@ view Page() {
         :paused => <Paused/>
         :finished => <Results/>
         :delay => <Delay/>
+        :rehearsing => <BetweenTries/>
+        :trying => <Trying/>
       }
     </div>
     <Options/>
@@ -90,7 +96,7 @@ view Options() {
           class="ghost small"
           on.mousedown.prevent={}
         />
-        :pause | :help | :delay => <CommandButton command={command} class="ghost small"/>
+        :pause | :stop | :help | :delay => <CommandButton command={command} class="ghost small"/>
         else => {}
       }
     }
@@ -98,17 +104,21 @@ view Options() {
 }
 
 view Stage() {
-  <div class="stage {game.shot.district.name}" class.unlit={settings.is_dark}>
+  live is_rehearsal = game.stage is :rehearsing | :trying
+  live shot = if @is_rehearsal { rehearsing.shot } else { game.shot }
+
+  <div class="stage {@shot.district.name}" class.unlit={settings.is_dark}>
     if settings.is_dark {
       <p class="darkness">"Shut your eyes. Everything you need is in the sound."</p>
     } else {
-      <Scene chase={game.chase} shot={game.shot}/>
+      <Scene chase={if @is_rehearsal { rehearsing.current.chase } else { game.chase }} shot={@shot}/>
     }
     match game.stage {
       :menu => <Title/>
       :running | :paused => <Figures chase={game.chase} time={game.shot.time}/>
       :finished => <Outcome/>
       :delay => <DelayTitle/>
+      :rehearsing | :trying => {}
     }
   </div>
 }

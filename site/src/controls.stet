@@ -3,6 +3,7 @@ import widgets/shortcuts
 import ./entries
 import ./game
 import ./guide
+import ./rehearsing
 import ./rules/pace { Pace }
 import ./rules/route { Foot }
 import ./settings
@@ -19,16 +20,24 @@ pub table Command | label: Str          | keys: Str {
   help            | "How to play"       | "h"
   delay           | "Speaker delay"     | "d"
   measure         | "Measure it"        | "space"
+  rehearse        | "Rehearse"          | "r"
+  try_phrase      | "Try it"            | "space"
+  next_phrase     | "Next phrase"       | "up"
+  previous_phrase | "Previous phrase"   | "down"
+  next_gap        | "Change gap"        | "g"
+  stop            | "Stop"              | "escape"
   voice           | "Spoken guide"      | "v"
   lights_out      | "Lights out"        | "l"
 }
 
 pub table offered(stage: game.Stage) -> List<Command> {
-  :menu     => [:start, :next_pace, :new_route, :help, :delay, :voice, :lights_out]
-  :delay    => [:measure, :menu]
-  :running  => [:pause]
-  :paused   => [:resume, :menu, :voice, :lights_out]
-  :finished => [:again, :menu, :voice, :lights_out]
+  :menu       => [:start, :rehearse, :next_pace, :new_route, :help, :delay, :voice, :lights_out]
+  :delay      => [:measure, :menu]
+  :running    => [:pause]
+  :paused     => [:resume, :menu, :voice, :lights_out]
+  :finished   => [:again, :menu, :voice, :lights_out]
+  :rehearsing => [:try_phrase, :next_phrase, :previous_phrase, :next_gap, :menu, :voice, :lights_out]
+  :trying     => [:stop]
 }
 
 pub fn shortcut(command: Command) -> shortcuts.Command<Command> {
@@ -52,6 +61,12 @@ pub fn run(command: Command) {
     :help => open_help()
     :delay => game.show_delay()
     :measure => game.measure_delay()
+    :rehearse => rehearsing.open()
+    :try_phrase => rehearsing.try_phrase()
+    :next_phrase => rehearsing.change(rehearsing.current.moved(1))
+    :previous_phrase => rehearsing.change(rehearsing.current.moved(-1))
+    :next_gap => rehearsing.change(rehearsing.current.closer())
+    :stop => rehearsing.stop()
     :next_pace => choose_pace(Pace.all[(Int(settings.pace) + 1) % Pace.all.size])
     :new_route => {
       settings.choose_route((settings.seed + Random.below(9998)) % 9999 + 1)
@@ -108,7 +123,7 @@ fn in_latin(event: KeyEvent) -> KeyEvent {
 pub fn press(event: KeyEvent) {
   is_plain = not (event.in_text_field or event.ctrl or event.alt or event.meta)
 
-  // Some layouts have a command's letter in a foot's place. No letter is a command during a chase.
+  // Some layouts have a command's letter in a foot's place. None is a command while the cart runs.
   if @listener.press(in_latin(event), offered(game.stage).map(shortcut)) is some(command) {
     if not event.repeat { run(command) }
   } else if is_plain and foot_for(event.code, event.key.lower_ascii()) is some(foot) {

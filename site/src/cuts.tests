@@ -1,10 +1,10 @@
 // What happens when the device cuts the sound, or is slow to start it.
-import test_tabs { BrowserTab, css, role, wait }
+import test_tabs { BrowserTab, css, wait }
 import ./audio/note { Note }
 import ./audio/speaker { Speaker }
 import ./ears {
-  cart_strikes, echo, gap_by_ear, last_music, last_said, last_signal, listen_until, music_time,
-  open_at_haraka, wait_until,
+  cart_strikes, echo, gap_by_ear, is_told, last_music, last_said, last_signal, listen_until,
+  music_time, open_at_haraka, wait_until,
 }
 import ./rules/hearing { Clocks }
 
@@ -53,10 +53,6 @@ DeviceSpeaker is Speaker {
 const saved_delay = 70
 const chase_cut = "The sound stopped. Space takes this phrase again, and Escape gives up."
 const check_cut = "The sound stopped, so nothing has changed. Space tries again."
-
-fn is_told(tab: BrowserTab, words: Str) -> Bool {
-  last_said() == words and tab.texts(role(:status)) == [words]
-}
 
 // The fake's clocks lag during a wait, so this takes a frame's time at most with each.
 fn let_pass(ms: Int) {
@@ -203,4 +199,27 @@ test "a cut ends the sound check, drops the rest of its knocks and keeps the old
   expect is_told(tab, check_cut) and Speaker.hush.calls.size == hushes + 1
   listen_until(music_time() + 11_000)
   expect is_told(tab, check_cut) and tab.value("Extra milliseconds") == "70"
+}
+
+test "a cut stops a try unjudged, whether or not it's reported, and the next starts afresh" {
+  // The last of these is after a chase's verdict, and just before a try's.
+  into_ms = each(1000, 9500, 13_500)
+  is_reported = each(true, false)
+  tab = open_at_haraka()
+  for key in ["r", "space"] { tab.press(key) }
+  run_until(tab, music_time() + into_ms)
+  (hushes, plays) = (Speaker.hush.calls.size, Speaker.play.calls.size)
+  if is_reported { Device.cut() } else { Device.freeze() }
+
+  // With longer waits, the frame that ends the try would read clocks from before the freeze.
+  for _ in 0..20 { let_pass(50) }
+  Device.restore()
+  let_pass(14_000)
+  expect is_told(tab, "The sound stopped. Space tries again.")
+  expect (Speaker.hush.calls.size, Speaker.play.calls.size) == (hushes + 1, plays)
+
+  tab.press("space")
+  echo(tab, lag: saved_delay)
+  let_pass(750)
+  expect is_told(tab, "Strong. Clean.")
 }

@@ -1,5 +1,5 @@
 // A speaker that tests can listen to, and a player who knows nothing but what it has played.
-import test_tabs { BrowserTab, open_tab, wait }
+import test_tabs { BrowserTab, open_tab, role, wait }
 import ./audio/note { Note }
 import ./audio/pitches { pitch_heard }
 import ./audio/speaker { Speaker }
@@ -61,6 +61,11 @@ pub fn stall_a_frame(ms: Int) {
 }
 
 pub fn last_said() -> Text { Speaker.say.calls.last()?.args.words else "" }
+// Whether these were the guide's last words, and are the caption.
+pub fn is_told(tab: BrowserTab, words: Str) -> Bool {
+  last_said() == words and tab.texts(role(:status)) == [words]
+}
+
 pub fn last_played() -> List<Note> { Speaker.play.calls.last()?.args.notes else [] }
 
 // The latest stretch of music, as opposed to a footstep.

@@ -5,6 +5,7 @@ import ./audio/note
 import ./audio/speaker { Speaker }
 import ./guide
 import ./measuring
+import ./rehearsing
 import ./rules/chase { Chase }
 import ./rules/hearing { Clocks }
 import ./rules/round { Footfall }
@@ -15,7 +16,7 @@ import ./settings
 import ./watching
 import ./words
 
-pub type Stage = menu | running | paused | finished | delay
+pub type Stage = menu | running | paused | finished | delay | rehearsing | trying
 
 // `number` counts the steps, so that two alike can be told apart.
 pub data Step { number: Int, foot: Foot, footfall: Footfall }
@@ -36,10 +37,10 @@ fn new_chase(earliest: Int) -> Chase {
   Chase(route.compose(settings.seed, settings.pace), earliest)
 }
 
-fn heard_now(clocks: Clocks) -> Int { clocks.heard_at(clocks.page_time, settings.extra_delay) }
+pub fn heard_now(clocks: Clocks) -> Int { clocks.heard_at(clocks.page_time, settings.extra_delay) }
 
 // Gets the speaker ready for something new, or says that there's no sound to be had.
-fn quiet_speaker() -> Clocks? {
+pub fn quiet_speaker() -> Clocks? {
   Speaker.wake()
   Speaker.hush()
   clocks = Speaker.clocks() else {
@@ -64,7 +65,7 @@ pub fn start() {
 }
 
 // The focus goes back to the game itself, since the button that had it is about to go.
-fn enter(next: Stage) {
+pub fn enter(next: Stage) {
   @stage = next
   @last_step = none
   measuring.stop()
@@ -147,6 +148,7 @@ pub fn step(foot: Foot, stamp: F64) {
   pressed = stamp.round().to_int_clamped()
   footfall = match @stage {
     :running => run_on(foot, clocks.heard_at(pressed, settings.extra_delay))
+    :trying => rehearsing.step(foot, clocks.heard_at(pressed, settings.extra_delay))
     :delay => {
       measuring.tap(clocks, pressed)
       Footfall.free

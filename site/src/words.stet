@@ -1,5 +1,9 @@
 // What the guide says. Between phrases it has about two seconds, so those lines are short.
 import ./rules/chase { Chase }
+import ./rules/coach { Tip }
+import ./rules/lead { Verdict }
+import ./rules/pace { Pace, beat_ticks }
+import ./rules/rehearsal { Rehearsal }
 
 pub const welcome = "Catch the Coconut Cart. Listen to the cart, and after the whistle, tap its "
   + "rhythm back. F is your left foot, and J is your right. Press Space to run, or H for help."
@@ -68,4 +72,42 @@ pub fn proverb(chase: Chase) -> Text {
   }
 
   "Kuteleza si kuanguka. To slip is not to fall."
+}
+
+pub const rehearsal_keys =
+  "Space tries it. Up and down change the phrase, and G the gap. " + "Escape goes back."
+
+pub fn for_rehearsal(rehearsal: Rehearsal) -> Text {
+  street = rehearsal.chase.round.phrase.street
+  "Phrase {rehearsal.index + 1}, {street}, {rehearsal.gap().words.lower_ascii()} behind."
+}
+
+pub table for_verdict(verdict: Verdict) -> Str {
+  :strong  => "Strong."
+  :ragged  => "Ragged."
+  :stumble => "Stumbled."
+}
+
+pub fn for_tip(tip: Tip, pace: Pace) -> Text {
+  match tip {
+    :no_steps => "No steps. Tap F for low notes, and J for high."
+    :shifted(off_ms) if off_ms < 0 => "Right rhythm, but {length(-off_ms, pace)} early."
+    :shifted(off_ms) => "Right rhythm, but {length(off_ms, pace)} late. "
+      + "If you felt in time, D measures your speaker's delay."
+    :other_foot(step) => "Step {step} was the other foot."
+    :missed(step) => "You missed step {step}."
+    :early(step) => "Step {step} was early."
+    :late(step) => "Step {step} was late."
+    :extra(0) => "An extra tap before step 1."
+    :extra(step) => "An extra tap after step {step}."
+    :clean => "Clean."
+  }
+}
+
+fn length(ms: Int, pace: Pace) -> Text {
+  if (ms - pace.ms(beat_ticks)).abs() <= 100 {
+    "a beat"
+  } else {
+    "{(ms + 5) / 10 * 10} milliseconds"
+  }
 }

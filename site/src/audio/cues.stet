@@ -1,6 +1,6 @@
 // What's sounded between phrases. It says how the last one went and how far ahead the cart is now,
 // so that nobody needs the screen or the spoken guide.
-import ../rules/lead { Cue, Gap }
+import ../rules/lead { Cue, Gap, Verdict }
 import ../rules/pace { Pace }
 import ../rules/route { Key }
 import ./note { Note }
@@ -54,6 +54,17 @@ pub fn signal(cue: Cue, key: Key, pace: Pace, at: Int) -> List<Note> {
     volume: 40,
     held_ms: if i + 1 < degrees.size { some(pace.tick_ms / 2) } else { none },
   })
+}
+
+// A rehearsal has one signal for each verdict, since its gap never moves.
+table cue_for(verdict: Verdict) -> Cue {
+  :strong  => :gaining
+  :ragged  => :ragged
+  :stumble => :further
+}
+
+pub fn for_verdict(verdict: Verdict, key: Key, pace: Pace, at: Int) -> List<Note> {
+  signal(cue_for(verdict), key, pace, at)
 }
 
 spec fn rises_at(notes: [Note], i: Int) -> Bool { notes[i].pitch > notes[i - 1].pitch }

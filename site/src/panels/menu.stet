@@ -44,6 +44,7 @@ pub view Menu() {
         />
       </label>
       <CommandButton command={:new_route}/>
+      <CommandButton command={:rehearse}/>
     </div>
   </section>
 }

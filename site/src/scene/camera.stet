@@ -35,6 +35,11 @@ pub data Camera {
   clarity: F64 = 1.0,
 }
 
+// Already in a round's street, and at its distance.
+pub fn Camera.before(round: Round, time: Int) -> Camera {
+  Camera { time, distance: distance_at(round.gap), district: round.phrase.district }
+}
+
 // The ground takes exactly one gap to get from the cart to the runner, so it rushes by faster as
 // they close. This is in pixels a millisecond.
 pub fn Camera.speed(self, round: Round) -> F64 { @distance / F64(round.gap_ms()) }

@@ -1,0 +1,90 @@
+// The rehearsal that's under way, and the steps that tie its rules to the speaker.
+import ./audio/cues
+import ./audio/music
+import ./audio/note
+import ./audio/speaker { Speaker }
+import ./game
+import ./guide
+import ./rules/rehearsal { Rehearsal }
+import ./rules/round { Footfall }
+import ./rules/route { Foot }
+import ./rules/watch { Sound }
+import ./scene/camera { Camera }
+import ./settings
+import ./watching
+import ./words
+
+pub var current = Rehearsal(route.compose(settings.seed, settings.pace))
+pub var shot = Camera {}
+
+pub fn open() {
+  take_up(Rehearsal(route.compose(settings.seed, settings.pace)))
+  game.enter(:rehearsing)
+  guide.announce("{words.for_rehearsal(@current)} {words.rehearsal_keys}")
+}
+
+fn take_up(take chosen: Rehearsal) {
+  @shot = Camera.before(chosen.chase.round, 0)
+  @current = chosen
+}
+
+pub fn change(take chosen: Rehearsal) {
+  take_up(chosen)
+  guide.announce(words.for_rehearsal(@current))
+}
+
+pub fn try_phrase() {
+  clocks = game.quiet_speaker() else return
+  @current.begin(clocks.earliest())
+  @shot = Camera.before(@current.chase.round, game.heard_now(clocks))
+  game.enter(:trying)
+  Speaker.play(music.from_cue(@current.chase))
+  guide.announce("Listen, then echo.")
+}
+
+pub fn step(foot: Foot, heard: Int) -> Footfall {
+  footfall = @current.tap(foot, heard)
+  Speaker.play(note.footstep(foot, footfall))
+  footfall
+}
+
+pub fn stop(news: Str = "Stopped.") {
+  Speaker.hush()
+  game.enter(:rehearsing)
+  guide.announce("{news} Space tries again.")
+}
+
+fn give_verdict(earliest: Int) {
+  tip = @current.judge()
+  round = @current.chase.round
+  cued = max(round.ends(), earliest)
+  game.enter(:rehearsing)
+  Speaker.play(cues.for_verdict(round.verdict(), @current.route.key, round.pace, cued))
+  guide.announce("{words.for_verdict(round.verdict())} {words.for_tip(tip, round.pace)}")
+}
+
+task follow_music {
+  run while game.stage == :trying
+
+  loop {
+    // This goes by when the frame began, since any taps after that have yet to be handled.
+    began = await Window.next_frame()
+    clocks = Speaker.clocks() else continue
+    sound = watching.look(clocks)
+    if sound == :cut { return stop(news: "The sound stopped.") }
+
+    // The coach listens for longer than a chase does, so the verdict waits for the two bars' end.
+    heard = clocks.heard_at(began.round().to_int_clamped(), settings.extra_delay)
+    @shot.follow(@current.chase, heard)
+    if sound == :playing and heard >= @current.chase.round.ends() {
+      return give_verdict(clocks.earliest())
+    }
+  }
+}
+
+task stop_when_away {
+  run while game.stage == :trying
+
+  await Window.wait_for(["blur", "visibilitychange"])
+  stop()
+}

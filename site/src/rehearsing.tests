@@ -1,0 +1,176 @@
+import test_tabs { BrowserTab, css }
+import ./audio/note { Note }
+import ./audio/voices { Voice }
+import ./ears {
+  FakeSpeaker, cart_strikes, echo, gap_by_ear, is_told, last_music, last_played, last_said,
+  listen_until, music_time, open_at_haraka, wait_until,
+}
+
+with test_tabs, Speaker = FakeSpeaker()
+
+const saved_delay = 70
+const three_cups: List<(Voice, Int)> = [(:cups, 77), (:cups, 84), (:cups, 89)]
+const single_cup: List<(Voice, Int)> = [(:cups, 77)]
+const falling_flute: List<(Voice, Int)> = [(:flute, 68), (:flute, 63), (:flute, 60), (:flute, 56)]
+const try_d = "If you felt in time, D measures your speaker's delay."
+
+// A key, and its time from the first step's.
+type Tap = (Text, Int)
+
+const first_phrase: List<Tap> = [
+  ("f", 0), ("f", 280), ("j", 560), ("j", 1120), ("j", 2240), ("j", 3080), ("f", 3360),
+]
+
+fn after_keys(keys: [Str]) -> BrowserTab {
+  tab = open_at_haraka()
+  for key in keys { tab.press(key) }
+  tab
+}
+
+// Makes these taps in the try that has just begun, and waits out the runner's two bars.
+fn play(tab: BrowserTab, taps: [Tap], lag: Int = 0) {
+  pulse = last_music().filter(note => note.voice == :shaker)
+  first = cart_strikes()[0].at + gap_by_ear() + saved_delay
+  for (key, time) in taps.sorted_by(tap => tap.1) {
+    wait_until(first + time + lag)
+    tab.press(key)
+  }
+
+  wait_until(first + 16 * (pulse[1].at - pulse[0].at))
+  listen_until(music_time() + 250)
+}
+
+fn verdict_signal() -> List<(Voice, Int)> { last_played().map(note => (note.voice, note.pitch)) }
+
+fn from_zero(notes: [Note]) -> List<Note> {
+  notes.map(note => Note { ..note, at: note.at - notes[0].at })
+}
+
+fn heard_so_far() -> (Int, Int, Int) {
+  (Speaker.hush.calls.size, Speaker.play.calls.size, Speaker.say.calls.size)
+}
+
+test "a try sounds like the chase's phrase, and no verdict moves the gap or scores" {
+  tab = after_keys(["space"])
+  in_chase = from_zero(last_music())
+  for key in ["escape", "escape"] { tab.press(key) }
+  saved = tab.stored(:local, "settings")
+  tab.press("r")
+  expect is_told(tab, "Phrase 1, Moi Avenue, two bars behind. {words.rehearsal_keys}")
+  for _ in 0..3 {
+    tab.press("space")
+    expect from_zero(last_music()) == in_chase and last_music().count(it => it.voice == :bell) == 2
+    two_bars_end = cart_strikes()[0].at + 2 * 4480
+    play(tab, first_phrase)
+    expect is_told(tab, "Strong. Clean.") and verdict_signal() == three_cups
+    expect last_played()[0].at >= two_bars_end
+  }
+
+  heard = heard_so_far()
+  listen_until(music_time() + 60_000)
+  expect heard_so_far() == heard and tab.stored(:local, "settings") == saved
+  tab.press("escape")
+  expect is_told(tab, "Back at the Tusks. Press Space to run.") and tab.count(css(".best")) == 0
+}
+
+test "a verdict has its signal, and names the earliest slip" {
+  steps = first_phrase
+  tries: List<(List<Tap>, List<(Voice, Int)>, Text)> = [
+    (steps[..2] + steps[3..], three_cups, "Strong. You missed step 3."),
+    (steps[..2] + [("j", 710)] + steps[3..], three_cups, "Strong. Step 3 was late."),
+    (steps[..2] + [("j", 410)] + steps[3..], three_cups, "Strong. Step 3 was early."),
+    (steps + [("j", 1680)], three_cups, "Strong. An extra tap after step 4."),
+    (steps + [("j", -200)], three_cups, "Strong. An extra tap before step 1."),
+    (
+      steps[..1] + [("j", 280)] + steps[2..4] + steps[5..],
+      single_cup,
+      "Ragged. Step 2 was the other foot.",
+    ),
+    ([], falling_flute, "Stumbled. No steps. Tap F for low notes, and J for high."),
+  ]
+
+  tab = after_keys(["r"])
+  for (taps, signal, told) in tries {
+    tab.press("space")
+    play(tab, taps)
+    expect is_told(tab, told) and verdict_signal() == signal
+  }
+}
+
+test "at Pole pole, either foot is clean" {
+  tab = after_keys(["p", "p", "r", "space"])
+  strikes = cart_strikes()
+  expect strikes.any(it => it.pan > 0) and gap_by_ear() == 5120
+  play(tab, strikes.map(it => ("f", it.at - strikes[0].at)))
+  expect is_told(tab, "Strong. Clean.")
+}
+
+test "the right rhythm at the wrong time is told by how much" {
+  tab = after_keys(["r"])
+  for (lag, told) in [
+    (45, "Strong. Clean."),
+    (46, "Strong. Right rhythm, but 50 milliseconds late. {try_d}"),
+    (-60, "Strong. Right rhythm, but 60 milliseconds early."),
+    (300, "Stumbled. Right rhythm, but 300 milliseconds late. {try_d}"),
+    (840, "Stumbled. Right rhythm, but 840 milliseconds late. {try_d}"),
+  ] {
+    tab.press("space")
+    play(tab, first_phrase, lag)
+    expect is_told(tab, told)
+  }
+
+  for key in ["g", "g", "space"] { tab.press(key) }
+  play(tab, first_phrase, lag: -560)
+  expect is_told(tab, "Stumbled. Right rhythm, but a beat early.")
+}
+
+test "the phrase and the gap wrap round, and are named" {
+  tab = after_keys(["r"])
+  for (key, told) in [
+    ("down", "Phrase 16, The Old Port, two bars behind."),
+    ("g", "Phrase 16, The Old Port, one bar behind."),
+    ("g", "Phrase 16, The Old Port, one beat behind."),
+    ("g", "Phrase 16, The Old Port, three bars behind."),
+    ("up", "Phrase 1, Moi Avenue, three bars behind."),
+  ] {
+    tab.press(key)
+    expect is_told(tab, told)
+  }
+
+  expect Speaker.play.calls.is_empty()
+}
+
+test "only the feet and Escape act in a try, and stopping it gives no verdict" {
+  tab = after_keys(["r", "space"])
+  heard = heard_so_far()
+  for key in ["g", "up", "down", "s", "d", "r", "v", "l", "space"] { tab.press(key) }
+  expect heard_so_far() == heard
+  for strike in cart_strikes()[..2] {
+    wait_until(strike.at + 4480 + saved_delay)
+    tab.press("f")
+  }
+
+  if each(true, false) {
+    tab.press("escape")
+  } else {
+    tab.hide()
+    tab.show()
+  }
+
+  listen_until(music_time() + 20_000)
+  expect is_told(tab, "Stopped. Space tries again.")
+  expect heard_so_far() == (heard.0 + 1, heard.1 + 2, heard.2 + 1)
+  tab.press("space")
+  play(tab, first_phrase)
+  expect is_told(tab, "Strong. Clean.")
+}
+
+test "a tap that's made while a frame is held up still reaches the coach" {
+  tab = after_keys(["r", "space"])
+  last = cart_strikes()[6].at + 4480 + saved_delay
+  wait_until(last + 500)
+  ears.stall_a_frame(60_000)
+  tab.press("f")
+  listen_until(last + 1500)
+  expect is_told(tab, "Stumbled. You missed step 1.")
+}
