@@ -30,7 +30,7 @@ claim before Chase.replay(_, earliest) { Clocks.earliest returned earliest }
 
 // These are the callers that go on to play the new round's music.
 claim never uses Chase.advance except [game.advance]
-claim never uses Chase.replay except [game.resume, rehearsing.try_phrase]
+claim never uses Chase.replay except [game.resume, rehearsing.begin]
 
 // A hush drops notes whose steps would still be owed, so it's kept for starting and stopping.
 claim never uses Speaker.hush except [
@@ -40,7 +40,7 @@ claim never uses Speaker.hush except [
   game.show_menu,
   game.measure_delay,
   measuring.abandon,
-  rehearsing.try_phrase,
+  rehearsing.begin,
   rehearsing.stop,
 ]
 
@@ -68,7 +68,7 @@ view Page() {
         :finished => <Results/>
         :delay => <Delay/>
         :rehearsing => <BetweenTries/>
-        :trying => <Trying/>
+        :trying | :showing => <Trying/>
       }
     </div>
     <Options/>
@@ -104,21 +104,24 @@ view Options() {
 }
 
 view Stage() {
-  live is_rehearsal = game.stage is :rehearsing | :trying
+  live is_rehearsal = game.stage is :rehearsing | :trying | :showing
   live shot = if @is_rehearsal { rehearsing.shot } else { game.shot }
 
   <div class="stage {@shot.district.name}" class.unlit={settings.is_dark}>
     if settings.is_dark {
       <p class="darkness">"Shut your eyes. Everything you need is in the sound."</p>
     } else {
-      <Scene chase={if @is_rehearsal { rehearsing.current.chase } else { game.chase }} shot={@shot}/>
+      <Scene
+        chase={if @is_rehearsal { rehearsing.current.chase } else { game.chase }}
+        shot={@shot}
+      />
     }
     match game.stage {
       :menu => <Title/>
       :running | :paused => <Figures chase={game.chase} time={game.shot.time}/>
       :finished => <Outcome/>
       :delay => <DelayTitle/>
-      :rehearsing | :trying => {}
+      :rehearsing | :trying | :showing => {}
     }
   </div>
 }

@@ -22,6 +22,7 @@ pub table Command | label: Str          | keys: Str {
   measure         | "Measure it"        | "space"
   rehearse        | "Rehearse"          | "r"
   try_phrase      | "Try it"            | "space"
+  show_phrase     | "Show me"           | "s"
   next_phrase     | "Next phrase"       | "up"
   previous_phrase | "Previous phrase"   | "down"
   next_gap        | "Change gap"        | "g"
@@ -31,13 +32,13 @@ pub table Command | label: Str          | keys: Str {
 }
 
 pub table offered(stage: game.Stage) -> List<Command> {
-  :menu       => [:start, :rehearse, :next_pace, :new_route, :help, :delay, :voice, :lights_out]
-  :delay      => [:measure, :menu]
-  :running    => [:pause]
-  :paused     => [:resume, :menu, :voice, :lights_out]
-  :finished   => [:again, :menu, :voice, :lights_out]
-  :rehearsing => [:try_phrase, :next_phrase, :previous_phrase, :next_gap, :menu, :voice, :lights_out]
-  :trying     => [:stop]
+  :menu               => [:start, :rehearse, :next_pace, :new_route, :help, :delay, :voice, :lights_out]
+  :delay              => [:measure, :menu]
+  :running            => [:pause]
+  :paused             => [:resume, :menu, :voice, :lights_out]
+  :finished           => [:again, :menu, :voice, :lights_out]
+  :rehearsing         => [:try_phrase, :show_phrase, :next_phrase, :previous_phrase, :next_gap, :menu, :voice, :lights_out]
+  :trying or :showing => [:stop]
 }
 
 pub fn shortcut(command: Command) -> shortcuts.Command<Command> {
@@ -63,6 +64,7 @@ pub fn run(command: Command) {
     :measure => game.measure_delay()
     :rehearse => rehearsing.open()
     :try_phrase => rehearsing.try_phrase()
+    :show_phrase => rehearsing.show_phrase()
     :next_phrase => rehearsing.change(rehearsing.current.moved(1))
     :previous_phrase => rehearsing.change(rehearsing.current.moved(-1))
     :next_gap => rehearsing.change(rehearsing.current.closer())

@@ -223,3 +223,12 @@ test "a cut stops a try unjudged, whether or not it's reported, and the next sta
   let_pass(750)
   expect is_told(tab, "Strong. Clean.")
 }
+
+test "a cut stops a showing" {
+  tab = open_at_haraka()
+  for key in ["r", "s"] { tab.press(key) }
+  let_pass(6000)
+  Device.cut()
+  let_pass(250)
+  expect is_told(tab, "The sound stopped. Space tries again.")
+}

@@ -61,6 +61,7 @@ pub fn stall_a_frame(ms: Int) {
 }
 
 pub fn last_said() -> Text { Speaker.say.calls.last()?.args.words else "" }
+
 // Whether these were the guide's last words, and are the caption.
 pub fn is_told(tab: BrowserTab, words: Str) -> Bool {
   last_said() == words and tab.texts(role(:status)) == [words]

@@ -16,7 +16,7 @@ import ./settings
 import ./watching
 import ./words
 
-pub type Stage = menu | running | paused | finished | delay | rehearsing | trying
+pub type Stage = menu | running | paused | finished | delay | rehearsing | trying | showing
 
 // `number` counts the steps, so that two alike can be told apart.
 pub data Step { number: Int, foot: Foot, footfall: Footfall }
@@ -143,6 +143,7 @@ pub fn step(foot: Foot, stamp: F64) {
     stepped == foot and Clocks.heard_at(_, stamp.round().to_int_clamped(), _) returned heard
   }
 
+  if @stage == :showing { return }
   Speaker.wake()
   clocks = Speaker.clocks() else return
   pressed = stamp.round().to_int_clamped()

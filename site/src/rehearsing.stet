@@ -34,12 +34,23 @@ pub fn change(take chosen: Rehearsal) {
 }
 
 pub fn try_phrase() {
-  clocks = game.quiet_speaker() else return
+  if begin(:trying) { guide.announce("Listen, then echo.") }
+}
+
+pub fn show_phrase() {
+  if not begin(:showing) { return }
+  Speaker.play(music.faultless_echo(@current.chase.round))
+  guide.announce("Listen to the cart, then my echo.")
+}
+
+// Returns whether there's any sound to be had.
+pub fn begin(stage: game.Stage) -> Bool {
+  clocks = game.quiet_speaker() else return false
   @current.begin(clocks.earliest())
   @shot = Camera.before(@current.chase.round, game.heard_now(clocks))
-  game.enter(:trying)
+  game.enter(stage)
   Speaker.play(music.from_cue(@current.chase))
-  guide.announce("Listen, then echo.")
+  true
 }
 
 pub fn step(foot: Foot, heard: Int) -> Footfall {
@@ -63,8 +74,13 @@ fn give_verdict(earliest: Int) {
   guide.announce("{words.for_verdict(round.verdict())} {words.for_tip(tip, round.pace)}")
 }
 
+fn end_showing() {
+  game.enter(:rehearsing)
+  guide.announce("Space tries it.")
+}
+
 task follow_music {
-  run while game.stage == :trying
+  run while game.stage is :trying | :showing
 
   loop {
     // This goes by when the frame began, since any taps after that have yet to be handled.
@@ -77,13 +93,13 @@ task follow_music {
     heard = clocks.heard_at(began.round().to_int_clamped(), settings.extra_delay)
     @shot.follow(@current.chase, heard)
     if sound == :playing and heard >= @current.chase.round.ends() {
-      return give_verdict(clocks.earliest())
+      return if game.stage == :trying { give_verdict(clocks.earliest()) } else { end_showing() }
     }
   }
 }
 
 task stop_when_away {
-  run while game.stage == :trying
+  run while game.stage is :trying | :showing
 
   await Window.wait_for(["blur", "visibilitychange"])
   stop()

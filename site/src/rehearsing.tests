@@ -140,6 +140,51 @@ test "the phrase and the gap wrap round, and are named" {
   expect Speaker.play.calls.is_empty()
 }
 
+test "a showing is a try with a faultless echo, which no tap changes and no verdict follows" {
+  tab = after_keys(["r", "down", "g", "g", "space"])
+  (tried, strikes, zero) = (from_zero(last_music()), cart_strikes(), last_music()[0].at)
+  var own_steps = List<Note>()
+  for strike in strikes {
+    wait_until(strike.at + 560 + saved_delay)
+    tab.press(if strike.pan < 0 { "f" } else { "j" })
+    at = strike.at + 560 - zero
+    own_steps.append(last_played().map(note => Note { ..note, at }))
+  }
+
+  expect strikes.size == 8 and gap_by_ear() == 560 and tried.any(it => it.voice == :horn)
+  expect own_steps.count(it => it.voice == :marimba) == 8
+
+  for key in ["escape", "s"] { tab.press(key) }
+  [.., music, steps] = Speaker.play.calls.map(call => call.args.notes) else panic("it's silent")
+  expect from_zero(music) == tried
+  expect steps == own_steps.map(note => Note { ..note, at: note.at + music[0].at })
+
+  heard = heard_so_far()
+  wait_until(steps[0].at + saved_delay)
+  for key in ["f", "j", "f", "g", "up", "s", "d", "space"] { tab.press(key) }
+  tab.click("Left foot")
+  listen_until(steps[0].at + 4000)
+  expect heard_so_far() == heard and tab.count(css(".flash")) == 0
+  listen_until(music_time() + 1000)
+  expect is_told(tab, "Space tries it.") and heard_so_far() == (heard.0, heard.1, heard.2 + 1)
+}
+
+test "Escape or leaving the window stops a showing" {
+  tab = after_keys(["r", "s"])
+  listen_until(music_time() + 6000)
+  hushes = Speaker.hush.calls.size
+  if each(true, false) { tab.press("escape") } else { tab.hide() }
+  expect is_told(tab, "Stopped. Space tries again.") and Speaker.hush.calls.size == hushes + 1
+}
+
+test "a browser that can't make sound says so, and starts no try or showing" {
+  tab = after_keys(["r"])
+  Speaker.clocks.answer_next(none)
+  tab.press(each("space", "s"))
+  expect is_told(tab, "This browser can't make sound, and the game needs it.")
+  expect tab.is_visible("Try it") and Speaker.play.calls.is_empty()
+}
+
 test "only the feet and Escape act in a try, and stopping it gives no verdict" {
   tab = after_keys(["r", "space"])
   heard = heard_so_far()

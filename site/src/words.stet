@@ -74,8 +74,8 @@ pub fn proverb(chase: Chase) -> Text {
   "Kuteleza si kuanguka. To slip is not to fall."
 }
 
-pub const rehearsal_keys =
-  "Space tries it. Up and down change the phrase, and G the gap. " + "Escape goes back."
+pub const rehearsal_keys = "Space tries it, and S shows you. Up and down change the phrase, and G "
+  + "the gap. Escape goes back."
 
 pub fn for_rehearsal(rehearsal: Rehearsal) -> Text {
   street = rehearsal.chase.round.phrase.street

@@ -8,7 +8,7 @@ import ../rules/route { Hit }
 import ./band
 import ./cues
 import ./finale
-import ./note { Note, cart_strike, voice_of }
+import ./note { Note, cart_strike, footstep, voice_of }
 
 // The cart sounds a step loudly, on its own note and well to its own side, in the phrase's rhythm
 // and exactly one gap before it's due.
@@ -110,4 +110,11 @@ fn whistle(round: Round) -> List<Note> {
 
   if round.gap == :one_beat { return [] }
   [Note { at: round.echo_starts() - round.pace.ms(beat_ticks), voice: :whistle, volume: 40 }]
+}
+
+// What a runner would sound who landed every step dead on time.
+pub fn faultless_echo(round: Round) -> List<Note> {
+  round.phrase.hits.flat_map(hit => {
+    footstep(hit.foot, :landed(hit, 0)).map(note => Note { ..note, at: round.due(hit) })
+  })
 }

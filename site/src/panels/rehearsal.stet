@@ -5,6 +5,7 @@ import ./running { Pad }
 pub view BetweenTries() {
   <section class="rehearsal choices" aria-label="Rehearsal">
     <CommandButton command={:try_phrase} class="primary"/>
+    <CommandButton command={:show_phrase}/>
     <CommandButton command={:previous_phrase}/>
     <CommandButton command={:next_phrase}/>
     <CommandButton command={:next_gap}/>
