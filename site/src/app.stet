@@ -42,6 +42,7 @@ claim never uses Speaker.hush except [
   measuring.abandon,
   rehearsing.begin,
   rehearsing.stop,
+  rehearsing.come_back,
 ]
 
 // As an application, the game is given the letter keys that a screen reader would otherwise take.
@@ -66,7 +67,7 @@ view Page() {
         :running => <Running/>
         :paused => <Paused/>
         :finished => <Results/>
-        :delay => <Delay/>
+        :delay | :rehearsal_delay => <Delay/>
         :rehearsing => <BetweenTries/>
         :trying | :showing => <Trying/>
       }
@@ -91,7 +92,7 @@ view Options() {
           aria-pressed={settings.is_dark}
         />
         // Like Escape, this leaves the focus in the field, so a typed delay's answer isn't cut off.
-        :menu if game.stage == :delay => <CommandButton
+        :menu | :come_back if game.stage is :delay | :rehearsal_delay => <CommandButton
           command={command}
           class="ghost small"
           on.mousedown.prevent={}
@@ -104,7 +105,7 @@ view Options() {
 }
 
 view Stage() {
-  live is_rehearsal = game.stage is :rehearsing | :trying | :showing
+  live is_rehearsal = game.stage is :rehearsing | :trying | :showing | :rehearsal_delay
   live shot = if @is_rehearsal { rehearsing.shot } else { game.shot }
 
   <div class="stage {@shot.district.name}" class.unlit={settings.is_dark}>
@@ -120,7 +121,7 @@ view Stage() {
       :menu => <Title/>
       :running | :paused => <Figures chase={game.chase} time={game.shot.time}/>
       :finished => <Outcome/>
-      :delay => <DelayTitle/>
+      :delay | :rehearsal_delay => <DelayTitle/>
       :rehearsing | :trying | :showing => {}
     }
   </div>

@@ -27,6 +27,7 @@ pub table Command | label: Str          | keys: Str {
   previous_phrase | "Previous phrase"   | "down"
   next_gap        | "Change gap"        | "g"
   stop            | "Stop"              | "escape"
+  come_back | "Back to the phrase" | "escape"
   voice           | "Spoken guide"      | "v"
   lights_out      | "Lights out"        | "l"
 }
@@ -37,7 +38,8 @@ pub table offered(stage: game.Stage) -> List<Command> {
   :running            => [:pause]
   :paused             => [:resume, :menu, :voice, :lights_out]
   :finished           => [:again, :menu, :voice, :lights_out]
-  :rehearsing         => [:try_phrase, :show_phrase, :next_phrase, :previous_phrase, :next_gap, :menu, :voice, :lights_out]
+  :rehearsing         => [:try_phrase, :show_phrase, :next_phrase, :previous_phrase, :next_gap, :delay, :menu, :voice, :lights_out]
+  :rehearsal_delay => [:measure, :come_back]
   :trying or :showing => [:stop]
 }
 
@@ -68,6 +70,7 @@ pub fn run(command: Command) {
     :next_phrase => rehearsing.change(rehearsing.current.moved(1))
     :previous_phrase => rehearsing.change(rehearsing.current.moved(-1))
     :next_gap => rehearsing.change(rehearsing.current.closer())
+    :come_back => rehearsing.come_back(answer)
     :stop => rehearsing.stop()
     :next_pace => choose_pace(Pace.all[(Int(settings.pace) + 1) % Pace.all.size])
     :new_route => {

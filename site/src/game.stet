@@ -16,7 +16,8 @@ import ./settings
 import ./watching
 import ./words
 
-pub type Stage = menu | running | paused | finished | delay | rehearsing | trying | showing
+// `rehearsing` is between tries, and `rehearsal_delay` is the delay's screen when it's opened there.
+pub type Stage = menu | running | paused | finished | delay | rehearsing | trying | showing | rehearsal_delay
 
 // `number` counts the steps, so that two alike can be told apart.
 pub data Step { number: Int, foot: Foot, footfall: Footfall }
@@ -105,12 +106,11 @@ pub fn show_menu(news: Text?) {
   @chase = new_chase(0)
   @shot = Camera {}
   enter(:menu)
-  back = "Back at the Tusks. Press Space to run."
-  guide.announce(if news is some(first) { "{first} {back}" } else { back })
+  guide.announce_after(news, "Back at the Tusks. Press Space to run.")
 }
 
 pub fn show_delay() {
-  enter(:delay)
+  enter(if @stage == :rehearsing { :rehearsal_delay } else { :delay })
   guide.announce("Press Space, then tap F once with each of the twelve knocks. Escape goes back.")
 }
 
@@ -150,7 +150,7 @@ pub fn step(foot: Foot, stamp: F64) {
   footfall = match @stage {
     :running => run_on(foot, clocks.heard_at(pressed, settings.extra_delay))
     :trying => rehearsing.step(foot, clocks.heard_at(pressed, settings.extra_delay))
-    :delay => {
+    :delay | :rehearsal_delay => {
       measuring.tap(clocks, pressed)
       Footfall.free
     }

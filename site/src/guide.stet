@@ -10,6 +10,10 @@ pub fn announce(words: Str) {
   speak(words)
 }
 
+pub fn announce_after(news: Text?, words: Str) {
+  if news is some(first) { announce("{first} {words}") } else { announce(words) }
+}
+
 pub fn speak(words: Str) {
   if settings.has_voice { Speaker.say(words) }
 }

@@ -33,6 +33,14 @@ pub fn change(take chosen: Rehearsal) {
   guide.announce(words.for_rehearsal(@current))
 }
 
+// Comes back from the delay's screen, where a sound check may be under way. Any `news` is said
+// first.
+pub fn come_back(news: Text?) {
+  Speaker.hush()
+  game.enter(:rehearsing)
+  guide.announce_after(news, "{words.for_rehearsal(@current)} Space tries it.")
+}
+
 pub fn try_phrase() {
   if begin(:trying) { guide.announce("Listen, then echo.") }
 }

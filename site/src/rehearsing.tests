@@ -219,3 +219,51 @@ test "a tap that's made while a frame is held up still reaches the coach" {
   listen_until(last + 1500)
   expect is_told(tab, "Stumbled. You missed step 1.")
 }
+
+test "the coach points to a slow speaker, and D mends that without leaving the phrase" {
+  tab = after_keys(["r", "up", "space"])
+  echo(tab, lag: 270)
+  listen_until(music_time() + 500)
+  expect is_told(tab, "Stumbled. Right rhythm, but 200 milliseconds late. {try_d}")
+  tab.press("d")
+  tab.type("Extra milliseconds", "270")
+  if each(true, false) { tab.press("escape") } else { tab.click("Back to the phrase") }
+  expect is_told(
+    tab,
+    "Allowing for 270 milliseconds. Phrase 2, Moi Avenue, two bars behind. Space tries it.",
+  )
+  tab.press("space")
+  echo(tab, lag: 270)
+  listen_until(music_time() + 500)
+  expect is_told(tab, "Strong. Clean.")
+}
+
+test "the delay can be measured from a rehearsal, and going back ends the sound check" {
+  (knocks, delay) = each((12, "200"), (4, "70"))
+  tab = after_keys(["r", "down", "g", "d", "space"])
+  for knock in last_music()[..knocks] {
+    wait_until(knock.at + 200)
+    tab.press("f")
+  }
+
+  listen_until(music_time() + 1000)
+  hushes = Speaker.hush.calls.size
+  tab.press("escape")
+  listen_until(music_time() + 11_000)
+  expect is_told(tab, "Phrase 16, The Old Port, one bar behind. Space tries it.")
+  expect Speaker.hush.calls.size == hushes + 1
+
+  // From the first screen, it still goes back there.
+  for key in ["escape", "d"] { tab.press(key) }
+  expect tab.value("Extra milliseconds") == delay
+  tab.press("escape")
+  expect is_told(tab, "Back at the Tusks. Press Space to run.")
+}
+
+test "the guide and the lights work between tries, and the caption carries on" {
+  tab = after_keys(["r", "l"])
+  expect is_told(tab, "Lights on.") and tab.count(css(".scene")) == 1
+  for key in ["v", "space"] { tab.press(key) }
+  play(tab, first_phrase)
+  expect last_said() == "Spoken guide off." and tab.texts(css("#caption")) == ["Strong. Clean."]
+}

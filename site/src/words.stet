@@ -75,7 +75,7 @@ pub fn proverb(chase: Chase) -> Text {
 }
 
 pub const rehearsal_keys = "Space tries it, and S shows you. Up and down change the phrase, and G "
-  + "the gap. Escape goes back."
+  + "the gap. D is the delay, V the guide and L the lights. Escape goes back."
 
 pub fn for_rehearsal(rehearsal: Rehearsal) -> Text {
   street = rehearsal.chase.round.phrase.street
