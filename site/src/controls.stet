@@ -9,37 +9,37 @@ import ./rules/route { Foot }
 import ./settings
 import ./words
 
-pub table Command | label: Str          | keys: Str {
-  start           | "Run after it"      | "space"
-  pause           | "Pause"             | "escape"
-  resume          | "Carry on"          | "space"
-  menu            | "Back to the start" | "escape"
-  again           | "Run again"         | "space"
-  next_pace       | "Change pace"       | "p"
-  new_route       | "New route"         | "n"
-  help            | "How to play"       | "h"
-  delay           | "Speaker delay"     | "d"
-  measure         | "Measure it"        | "space"
-  rehearse        | "Rehearse"          | "r"
-  try_phrase      | "Try it"            | "space"
-  show_phrase     | "Show me"           | "s"
-  next_phrase     | "Next phrase"       | "up"
-  previous_phrase | "Previous phrase"   | "down"
-  next_gap        | "Change gap"        | "g"
-  stop            | "Stop"              | "escape"
-  come_back | "Back to the phrase" | "escape"
-  voice           | "Spoken guide"      | "v"
-  lights_out      | "Lights out"        | "l"
+pub table Command | label: Str           | keys: Str {
+  start           | "Run after it"       | "space"
+  pause           | "Pause"              | "escape"
+  resume          | "Carry on"           | "space"
+  menu            | "Back to the start"  | "escape"
+  again           | "Run again"          | "space"
+  next_pace       | "Change pace"        | "p"
+  new_route       | "New route"          | "n"
+  help            | "How to play"        | "h"
+  delay           | "Speaker delay"      | "d"
+  measure         | "Measure it"         | "space"
+  rehearse        | "Rehearse"           | "r"
+  try_phrase      | "Try it"             | "space"
+  show_phrase     | "Show me"            | "s"
+  next_phrase     | "Next phrase"        | "up"
+  previous_phrase | "Previous phrase"    | "down"
+  next_gap        | "Change gap"         | "g"
+  stop            | "Stop"               | "escape"
+  come_back       | "Back to the phrase" | "escape"
+  voice           | "Spoken guide"       | "v"
+  lights_out      | "Lights out"         | "l"
 }
 
 pub table offered(stage: game.Stage) -> List<Command> {
   :menu               => [:start, :rehearse, :next_pace, :new_route, :help, :delay, :voice, :lights_out]
   :delay              => [:measure, :menu]
   :running            => [:pause]
-  :paused             => [:resume, :menu, :voice, :lights_out]
-  :finished           => [:again, :menu, :voice, :lights_out]
+  :paused             => [:resume, :rehearse, :menu, :voice, :lights_out]
+  :finished           => [:again, :rehearse, :menu, :voice, :lights_out]
   :rehearsing         => [:try_phrase, :show_phrase, :next_phrase, :previous_phrase, :next_gap, :delay, :menu, :voice, :lights_out]
-  :rehearsal_delay => [:measure, :come_back]
+  :rehearsal_delay    => [:measure, :come_back]
   :trying or :showing => [:stop]
 }
 

@@ -9,6 +9,7 @@ test "the first key introduces the game aloud, and each foot plays its own note"
   tab.press("f")
   expect last_said().starts_with("Catch the Coconut Cart.")
     and last_said().contains("F is your left foot")
+  expect last_said().contains("R to rehearse")
   low = last_played()[0]
   tab.press("right")
   high = last_played()[0]
@@ -74,8 +75,8 @@ test "the help is read aloud with its keys, and closing it doesn't start a chase
   tab = open_game()
   tab.press("h")
   lessons = tab.texts(css("#lessons p"))
-  expect lessons.size == 4 and lessons.all(lesson => last_said().contains(lesson))
-  expect last_said().contains("D: Speaker delay.")
+  expect lessons.size == 5 and lessons.all(lesson => last_said().contains(lesson))
+  expect last_said().contains("D: Speaker delay.") and last_said().contains("R: Rehearse.")
   tab.press(each("escape", "space"))
   expect tab.count(role(:dialog)) == 0 and last_said() == "Press Space to run."
   tab.press("space")

@@ -133,7 +133,8 @@ fn keep_score() {
 fn finish() {
   @shot.follow(@chase, finale.ends(@chase))
   enter(:finished)
-  guide.announce("{words.tally(@chase, @best_before)} Space runs again, and Escape goes back.")
+  tally = words.tally(@chase, @best_before)
+  guide.announce("{tally} Space runs again, R rehearses, and Escape goes back.")
 }
 
 // `stamp` is when the key went down, which on a busy page is earlier than now.

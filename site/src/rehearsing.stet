@@ -14,11 +14,13 @@ import ./settings
 import ./watching
 import ./words
 
-pub var current = Rehearsal(route.compose(settings.seed, settings.pace))
+pub var current = from_the_top()
 pub var shot = Camera {}
 
+fn from_the_top() -> Rehearsal { Rehearsal(route.compose(settings.seed, settings.pace)) }
+
 pub fn open() {
-  take_up(Rehearsal(route.compose(settings.seed, settings.pace)))
+  take_up(if game.stage == :menu { from_the_top() } else { Rehearsal.after(game.chase) })
   game.enter(:rehearsing)
   guide.announce("{words.for_rehearsal(@current)} {words.rehearsal_keys}")
 }

@@ -267,3 +267,74 @@ test "the guide and the lights work between tries, and the caption carries on" {
   play(tab, first_phrase)
   expect last_said() == "Spoken guide off." and tab.texts(css("#caption")) == ["Strong. Clean."]
 }
+
+test "R takes a paused chase's worst phrase, and the next chase is none the worse" {
+  set_time_limit(120s)
+  tab = after_keys(["space"])
+  opening = from_zero(last_music())
+  for misses in [0, 0, 2, 3, 3] { echo(tab, misses, lag: saved_delay) }
+  for key in ["escape", "r"] { tab.press(key) }
+  expect is_told(tab, "Phrase 4, Digo Road, one bar behind. {words.rehearsal_keys}")
+  if each(false, true) {
+    tab.press("space")
+    echo(tab, lag: saved_delay)
+    listen_until(music_time() + 500)
+    expect is_told(tab, "Strong. Clean.")
+    for key in ["g", "up", "s", "escape"] { tab.press(key) }
+  }
+
+  tab.press("escape")
+  expect tab.count(css(".best")) == 0
+  tab.press("space")
+  expect tab.texts(css(".figures dd")) == ["Two bars", "Listen", "0"]
+  expect from_zero(last_music()) == opening
+  for _ in 0..14 { echo(tab, lag: saved_delay) }
+  tab.press("escape")
+  expect last_said().starts_with("112 of 112 steps, for 11,480 points.")
+
+  // The first screen forgets the last rehearsal, and the best score outlasts another.
+  for key in ["r", "up", "g", "escape"] { tab.press(key) }
+  expect tab.texts(css(".best")) == ["Best 11,480"]
+  tab.press("r")
+  expect last_said().starts_with("Phrase 1, Moi Avenue, two bars behind.")
+}
+
+test "a runner who never taps is pointed to R, which takes their worst phrase from the results" {
+  set_time_limit(120s)
+  tab = after_keys(["space"])
+  var said = List<Text>()
+  for _ in 0..16 {
+    echo(tab, misses: 99, lag: saved_delay)
+    said.push(last_said())
+  }
+
+  expect said[..4] == [
+    "Stumbled. Three bars.",
+    "Still three bars.",
+    "Escape, then R, to rehearse. Digo Road.",
+    "Still three bars.",
+  ]
+  expect said[4..15].all(it => it.starts_with("Still three bars."))
+  listen_until(music_time() + 15_000)
+  expect is_told(
+    tab,
+    "0 of 128 steps, for 0 points. Space runs again, R rehearses, and Escape goes back.",
+  )
+  if each(true, false) { tab.press("r") } else { tab.click("Rehearse") }
+  expect last_said().starts_with("Phrase 7, Old Kilindini Road, three bars behind.")
+}
+
+test "with no phrase judged, a pause leads to the first" {
+  tab = after_keys(["space", "escape"])
+  tab.click("Rehearse")
+  expect last_said().starts_with("Phrase 1, Moi Avenue, two bars behind.")
+}
+
+test "a route that's just been typed is the one that's rehearsed" {
+  tab = after_keys([])
+  tab.type("Route", "77")
+  tab.click("Rehearse")
+  tab.press("space")
+  expect cart_strikes().map(it => it.pitch)
+    == route.compose(77, :run).phrases[0].hits.map(it => it.pitch)
+}

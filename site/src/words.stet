@@ -6,7 +6,8 @@ import ./rules/pace { Pace, beat_ticks }
 import ./rules/rehearsal { Rehearsal }
 
 pub const welcome = "Catch the Coconut Cart. Listen to the cart, and after the whistle, tap its "
-  + "rhythm back. F is your left foot, and J is your right. Press Space to run, or H for help."
+  + "rhythm back. F is your left foot, and J is your right. Press Space to run, R to rehearse, or "
+  + "H for help."
 
 // Each has a heading and an explanation.
 pub const lessons: List<(Text, Text)> = [
@@ -33,6 +34,11 @@ pub const lessons: List<(Text, Text)> = [
     "Catch it on the quay.",
     "Two strong phrases there, a beat behind, and the handle is yours. After four comes the water.",
   ),
+  (
+    "Rehearse a phrase.",
+    "R lets you try any phrase as often as you like, and a coach tells you what went wrong. From a "
+      + "pause or the results, it takes the phrase where you slipped most.",
+  ),
 ]
 
 pub fn for_cue(chase: Chase) -> Text {
@@ -45,12 +51,17 @@ pub fn for_cue(chase: Chase) -> Text {
     :ragged => "Ragged."
     :closer => "Closer! {gap}."
     :further => "Stumbled. {gap}."
+    :trailing if times_trailing(chase) == 2 => "Escape, then R, to rehearse."
     :trailing => "Still three bars."
     :caught => return "Caught it!"
     :escaped => return "It's over the edge!"
   }
 
   if chase.is_at_corner() { "{news} {chase.round.phrase.street}." } else { news }
+}
+
+fn times_trailing(chase: Chase) -> Int {
+  chase.done.count(round => round.gap == :three_bars and round.verdict() == :stumble)
 }
 
 pub fn headline(chase: Chase) -> Text {

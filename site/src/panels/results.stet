@@ -16,6 +16,7 @@ pub view Results() {
     <Progress chase={game.chase}/>
     <div class="choices">
       <CommandButton command={:again} class="primary"/>
+      <CommandButton command={:rehearse}/>
       <CommandButton command={:menu}/>
     </div>
   </section>

@@ -40,6 +40,7 @@ pub view Paused() {
     <Progress chase={game.chase}/>
     <div class="choices">
       <CommandButton command={:resume} class="primary"/>
+      <CommandButton command={:rehearse}/>
       <CommandButton command={:menu}/>
     </div>
   </section>
