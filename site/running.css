@@ -14,8 +14,8 @@
     text-align: center;
   }
 
-  & dt { color: inherit; font-size: clamp(0.65rem, 2vw, 0.85rem); opacity: 0.85 }
-  & dd { margin: 0; font: 700 clamp(0.95rem, 3vw, 1.6rem) / 1.2 var(--font-heading) }
+  & dt, & small { color: inherit; font-size: clamp(0.65rem, 2vw, 0.85rem); opacity: 0.85 }
+  & dd, & strong { margin: 0; font: 700 clamp(0.95rem, 3vw, 1.6rem) / 1.2 var(--font-heading) }
   & > .yours { background: var(--gold); color: var(--night) }
 }
 

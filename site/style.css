@@ -1,6 +1,7 @@
 @import "stet/look";
 @import "./scene.css";
 @import "./running.css";
+@import "./rehearsal.css";
 
 @palette { color: #f3b62b }
 
@@ -126,6 +127,12 @@ button kbd { border-color: currentColor; background: none; color: inherit; opaci
 
   & header { grid-column: 1 / -1; display: flex; align-items: center; justify-content: space-between }
   & strong { color: var(--gold) }
+}
+
+.menu label { min-width: 7.25rem }
+
+@media (min-width: 60rem) {
+  .menu { grid-template-columns: 1fr 25rem }
 }
 
 @media (pointer: coarse) {

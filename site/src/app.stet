@@ -8,7 +8,7 @@ import ./panels/button { CommandButton }
 import ./panels/delay { Delay, DelayTitle }
 import ./panels/help { Help }
 import ./panels/menu { Menu, Title }
-import ./panels/rehearsal { BetweenTries, Trying }
+import ./panels/rehearsal { BetweenTries, Rehearsed, Trying }
 import ./panels/results { Outcome, Results }
 import ./panels/running { Figures, Paused, Running }
 import ./rehearsing
@@ -105,7 +105,7 @@ view Options() {
 }
 
 view Stage() {
-  live is_rehearsal = game.stage is :rehearsing | :trying | :showing | :rehearsal_delay
+  live is_rehearsal = game.stage is :rehearsing | :trying | :showing
   live shot = if @is_rehearsal { rehearsing.shot } else { game.shot }
 
   <div class="stage {@shot.district.name}" class.unlit={settings.is_dark}>
@@ -122,7 +122,10 @@ view Stage() {
       :running | :paused => <Figures chase={game.chase} time={game.shot.time}/>
       :finished => <Outcome/>
       :delay | :rehearsal_delay => <DelayTitle/>
-      :rehearsing | :trying | :showing => {}
+      :rehearsing | :trying | :showing => <Rehearsed
+        rehearsal={rehearsing.current}
+        time={@shot.time}
+      />
     }
   </div>
 }

@@ -16,8 +16,18 @@ import ./settings
 import ./watching
 import ./words
 
-// `rehearsing` is between tries, and `rehearsal_delay` is the delay's screen when it's opened there.
-pub type Stage = menu | running | paused | finished | delay | rehearsing | trying | showing | rehearsal_delay
+// `rehearsing` is between tries, and `rehearsal_delay` is the delay's screen when it's opened
+// there.
+pub type Stage =
+  | menu
+  | running
+  | paused
+  | finished
+  | delay
+  | rehearsing
+  | trying
+  | showing
+  | rehearsal_delay
 
 // `number` counts the steps, so that two alike can be told apart.
 pub data Step { number: Int, foot: Foot, footfall: Footfall }
@@ -98,13 +108,17 @@ pub fn resume() {
   guide.announce("{@chase.lead.gap.words} behind. Listen.")
 }
 
+pub fn leave_chase() {
+  @chase = new_chase(0)
+  @shot = Camera {}
+}
+
 // Any `news` is said first.
 pub fn show_menu(news: Text?) {
   claim enter(:menu) called
 
   Speaker.hush()
-  @chase = new_chase(0)
-  @shot = Camera {}
+  leave_chase()
   enter(:menu)
   guide.announce_after(news, "Back at the Tusks. Press Space to run.")
 }

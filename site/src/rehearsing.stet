@@ -21,6 +21,7 @@ fn from_the_top() -> Rehearsal { Rehearsal(route.compose(settings.seed, settings
 
 pub fn open() {
   take_up(if game.stage == :menu { from_the_top() } else { Rehearsal.after(game.chase) })
+  game.leave_chase()
   game.enter(:rehearsing)
   guide.announce("{words.for_rehearsal(@current)} {words.rehearsal_keys}")
 }

@@ -338,3 +338,75 @@ test "a route that's just been typed is the one that's rehearsed" {
   expect cart_strikes().map(it => it.pitch)
     == route.compose(77, :run).phrases[0].hits.map(it => it.pitch)
 }
+
+fn chart(tab: BrowserTab) -> Text { tab.texts(css(".chart .step, .chart .stray")).join("") }
+
+test "the picture has the phrase's street and steps, and follows a change" {
+  tab = after_keys(["l", "r"])
+  expect chart(tab) == "FFJJJJF" and tab.texts(css(".chart .number")).join("") == "1234567"
+  expect tab.attribute(css(".chart .step:nth-of-type(3)"), "transform") == "translate(72.0 458)"
+  expect tab.is_visible(css(".stage.tusks")) and tab.is_visible("Moi Avenue")
+  for key in ["down", "g"] { tab.press(key) }
+  expect tab.is_visible(css(".stage.quay")) and tab.is_visible("The Old Port")
+  expect tab.texts(css(".charted strong")) == ["One bar", "Phrase 16"]
+  tab.press("space")
+  expect chart(tab) == cart_strikes().map(it => if it.pan < 0 { "F" } else { "J" }).join("")
+  listen_until(cart_strikes()[0].at + 2240)
+  expect tab.texts(css("#turn")) == ["Run!"]
+  for key in ["escape", "l"] { tab.press(key) }
+  expect tab.count(css(".chart")) == 0
+}
+
+test "a try's marks stay up until the next try, showing or change" {
+  set_time_limit(120s)
+  tab = after_keys(["r", "space"])
+  play(tab, first_phrase[..1] + [("j", 280), ("f", 1680)] + first_phrase[2..4] + first_phrase[5..])
+  for key in ["l", "v", "f", "d", "escape"] { tab.press(key) }
+  listen_until(music_time() + 60_000)
+  expect chart(tab) == "✓×✓✓–✓✓+"
+  expect tab.attribute(css(".chart .stray"), "x") == "216.0"
+  for key in each(["space"][..], ["s"][..], ["g"][..], ["up", "down"][..]) { tab.press(key) }
+  expect chart(tab) == "FFJJJJF"
+}
+
+test "a try that's stopped marks no step as missed" {
+  tab = after_keys(["r", "space"])
+  wait_until(cart_strikes()[0].at + 4480 + saved_delay)
+  for key in ["f", "escape", "l"] { tab.press(key) }
+  expect chart(tab) == "✓FJJJJF"
+}
+
+fn expect_in_view(tab: BrowserTab, buttons: Int, width: Int, height: Int) {
+  expect tab.count(css("button")) == buttons and not tab.overflows_horizontally(css("html"))
+  for box in tab.bounding_boxes(css("button, .chart, .caption, .runner, .cart")) {
+    expect box.x >= 0.0 and box.x + box.width <= F64(width)
+    expect box.y >= 0.0 and box.y + box.height <= F64(height)
+  }
+
+  (chart, caption) = (tab.bounding_box(css(".chart")), tab.bounding_box(css(".caption")))
+  expect chart.y + chart.height <= caption.y
+}
+
+test "on a phone, every command has a button in view, even under the longest captions" {
+  set_time_limit(120s)
+  (width, height) = each((390, 700), (320, 568), (375, 553), (667, 320))
+  tab = after_keys(["l"])
+  tab.resize(width, height)
+  tab.tap("Rehearse")
+  expect_in_view(tab, 9, width, height)
+  for label in ["Previous phrase", "Next phrase", "Next phrase", "Change gap", "Speaker delay"] {
+    tab.tap(label)
+  }
+
+  tab.type("Extra milliseconds", "999")
+  tab.tap("Back to the phrase")
+  expect last_said().contains("70 milliseconds. Phrase 2, Moi Avenue, one bar behind.")
+  expect_in_view(tab, 9, width, height)
+  tab.tap("Try it")
+  expect_in_view(tab, 3, width, height)
+  for label in ["Left foot", "Right foot", "Stop", "Show me", "Stop", "Back to the start"] {
+    tab.tap(label)
+  }
+
+  expect is_told(tab, "Back at the Tusks. Press Space to run.")
+}

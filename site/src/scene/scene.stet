@@ -84,11 +84,11 @@ table outline(surface: Surface) -> Str {
 }
 
 // What the cart hit, on its way to the runner's feet. High notes take the upper lane.
-view Step(hit: Hit, mark: Mark, x: F64) {
+pub view Step(hit: Hit, mark: Mark, x: F64, is_past: Bool = false) {
   <g
     class="step {hit.foot.name}"
     class.landed={mark is :landed(_)}
-    class.slipped={mark == :wrong_foot}
+    class.slipped={mark == :wrong_foot or (mark == :owed and is_past)}
     transform="translate({x.to_fixed(1)} {if hit.foot == :left { 495 } else { 458 }})"
   >
     <path d={outline(hit.surface)}/>
@@ -96,6 +96,7 @@ view Step(hit: Hit, mark: Mark, x: F64) {
       match mark {
         :landed(_) => "✓"
         :wrong_foot => "×"
+        :owed if is_past => "–"
         :owed => if hit.foot == :left { "F" } else { "J" }
       }
     </text>
