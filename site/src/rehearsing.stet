@@ -5,6 +5,7 @@ import ./audio/note
 import ./audio/speaker { Speaker }
 import ./game
 import ./guide
+import ./rules/chase { Chase }
 import ./rules/rehearsal { Rehearsal }
 import ./rules/round { Footfall }
 import ./rules/route { Foot }
@@ -39,6 +40,8 @@ pub fn change(take chosen: Rehearsal) {
 // Comes back from the delay's screen, where a sound check may be under way. Any `news` is said
 // first.
 pub fn come_back(news: Text?) {
+  claim game.enter(:rehearsing) called
+
   Speaker.hush()
   game.enter(:rehearsing)
   guide.announce_after(news, "{words.for_rehearsal(@current)} Space tries it.")
@@ -56,6 +59,10 @@ pub fn show_phrase() {
 
 // Returns whether there's any sound to be had.
 pub fn begin(stage: game.Stage) -> Bool {
+  // No try is lined up without its music.
+  claim after Chase.replay(_, _) returned _ { music.from_cue called }
+  claim after music.from_cue(_) returned notes { Speaker.play(notes) called }
+
   clocks = game.quiet_speaker() else return false
   @current.begin(clocks.earliest())
   @shot = Camera.before(@current.chase.round, game.heard_now(clocks))
@@ -71,6 +78,9 @@ pub fn step(foot: Foot, heard: Int) -> Footfall {
 }
 
 pub fn stop(news: Str = "Stopped.") {
+  // A try doesn't go on in silence.
+  claim game.enter(:rehearsing) called
+
   Speaker.hush()
   game.enter(:rehearsing)
   guide.announce("{news} Space tries again.")
@@ -80,14 +90,20 @@ fn give_verdict(earliest: Int) {
   tip = @current.judge()
   round = @current.chase.round
   cued = max(round.ends(), earliest)
-  game.enter(:rehearsing)
   Speaker.play(cues.for_verdict(round.verdict(), @current.route.key, round.pace, cued))
   guide.announce("{words.for_verdict(round.verdict())} {words.for_tip(tip, round.pace)}")
 }
 
-fn end_showing() {
+// Returns whether the runner's two bars are over. The coach listens for longer than a chase does,
+// so the verdict can't come as soon as a chase's.
+fn conclude(sound: Sound, heard: Int, earliest: Int) -> Bool {
+  // No try is judged while the player may be hearing silence.
+  claim before Rehearsal.judge(_) { sound == :playing }
+
+  if sound != :playing or heard < @current.chase.round.ends() { return false }
+  if game.stage == :trying { give_verdict(earliest) } else { guide.announce("Space tries it.") }
   game.enter(:rehearsing)
-  guide.announce("Space tries it.")
+  true
 }
 
 task follow_music {
@@ -100,12 +116,9 @@ task follow_music {
     sound = watching.look(clocks)
     if sound == :cut { return stop(news: "The sound stopped.") }
 
-    // The coach listens for longer than a chase does, so the verdict waits for the two bars' end.
     heard = clocks.heard_at(began.round().to_int_clamped(), settings.extra_delay)
     @shot.follow(@current.chase, heard)
-    if sound == :playing and heard >= @current.chase.round.ends() {
-      return if game.stage == :trying { give_verdict(clocks.earliest()) } else { end_showing() }
-    }
+    if conclude(sound, heard, clocks.earliest()) { return }
   }
 }
 

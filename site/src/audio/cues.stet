@@ -63,6 +63,8 @@ table cue_for(verdict: Verdict) -> Cue {
   :stumble => :further
 }
 
+claim every verdict: Verdict { cue_for(verdict).tells() == verdict }
+
 pub fn for_verdict(verdict: Verdict, key: Key, pace: Pace, at: Int) -> List<Note> {
   signal(cue_for(verdict), key, pace, at)
 }

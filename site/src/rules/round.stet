@@ -196,6 +196,9 @@ pub fn Round.slips(self) -> Int {
   spec from_strays = @strays.size + count_apart(@misses(), @strays, @pace)
   claim result == @marked(:wrong_foot) + max(from_misses, from_strays)
 
+  // Only a faithful echo has none.
+  claim result >= 0 and (result == 0) == (@landed() == @marks.size and @strays.is_empty())
+
   misses = @misses()
   mistimed = min(count_near(misses, @strays, @pace), count_near(@strays, misses, @pace))
   @marks.size - @landed() + @strays.size - mistimed
