@@ -78,6 +78,15 @@ class Layouts(unittest.TestCase):
                     browser.press("Escape")
                     browser.wait_for("!document.querySelector('dialog')")
 
+    def test_a_rehearsals_letters_work_on_every_layout(self):
+        for name, layout in LAYOUTS.items():
+            with self.subTest(name):
+                browser.open("/", LISTENER)
+                for letter, answer in [("r", "two bars behind."), ("g", "one bar behind."),
+                                       ("s", "my echo.")]:
+                    press_letter(layout, letter)
+                    self.assertIn(answer, browser.text("#caption"))
+
     def test_in_a_chase_the_feet_are_both_the_keys_with_bumps_and_f_and_j(self):
         for name, layout in LAYOUTS.items():
             with self.subTest(name):

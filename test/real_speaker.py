@@ -62,6 +62,18 @@ class Sound(unittest.TestCase):
         browser.press(" ")
         self.expect_cue_and_first_phrase(finish(), pressed=0)
 
+    def test_a_try_is_heard_as_the_chases_phrase_and_stopping_it_drops_every_note(self):
+        open_game()
+        for key in ["r", " "]:
+            browser.press(key)
+        play_until(4640)  # The first knock is ringing.
+        browser.press("Escape")
+        play_until(6400)
+        browser.press(" ")
+        sound = finish()
+        self.assertGreater(sound.first_sound(4640 + ECHO_MS), 6400)
+        self.expect_cue_and_first_phrase(sound, pressed=6400)
+
     def test_a_foot_is_heard_at_once(self):
         open_game()
         browser.press("f")
