@@ -32,7 +32,7 @@ claim before Chase.replay(_, earliest) { Clocks.earliest returned earliest }
 claim never uses Chase.advance except [game.advance]
 claim never uses Chase.replay except [game.resume, rehearsing.begin]
 
-// Only the end of a chase can set a best score.
+// Only the task that follows a chase can set a best score.
 claim never uses settings.record_score except [game.follow_music]
 
 // A hush drops notes whose steps would still be owed, so it's kept for starting and stopping.
