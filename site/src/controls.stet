@@ -3,6 +3,7 @@ import widgets/shortcuts
 import ./entries
 import ./game
 import ./guide
+import ./muting
 import ./rehearsing
 import ./rules/pace { Pace }
 import ./rules/route { Foot }
@@ -30,9 +31,12 @@ pub table Command | label: Str           | keys: Str {
   come_back       | "Back to the phrase" | "escape"
   voice           | "Spoken guide"       | "v"
   lights_out      | "Lights out"         | "l"
+  mute            | "Mute"               | "m"
 }
 
-pub table offered(stage: game.Stage) -> List<Command> {
+pub fn offered(stage: game.Stage) -> List<Command> { own_commands(stage) + [Command.mute] }
+
+table own_commands(stage: game.Stage) -> List<Command> {
   :menu               => [:start, :rehearse, :next_pace, :new_route, :help, :delay, :voice, :lights_out]
   :delay              => [:measure, :menu]
   :running            => [:pause]
@@ -86,6 +90,7 @@ pub fn run(command: Command) {
       settings.toggle_dark()
       guide.announce(if settings.is_dark { "Lights out." } else { "Lights on." })
     }
+    :mute => muting.toggle()
   }
 }
 
@@ -125,10 +130,17 @@ fn in_latin(event: KeyEvent) -> KeyEvent {
   event
 }
 
+// The help's window keeps its keys from the page, and only M works there.
+pub fn press_in_help(event: KeyEvent) {
+  if @listener.press(in_latin(event), [shortcut(:mute)]) is some(command) and not event.repeat {
+    run(command)
+  }
+}
+
 pub fn press(event: KeyEvent) {
   is_plain = not (event.in_text_field or event.ctrl or event.alt or event.meta)
 
-  // Some layouts have a command's letter in a foot's place. None is a command while the cart runs.
+  // Some layouts have a command's letter in a foot's place. Only M is one while the cart runs.
   if @listener.press(in_latin(event), offered(game.stage).map(shortcut)) is some(command) {
     if not event.repeat { run(command) }
   } else if is_plain and foot_for(event.code, event.key.lower_ascii()) is some(foot) {

@@ -46,6 +46,7 @@ DeviceSpeaker is Speaker {
   fn wake(self) {}
   fn play(self, _notes: [Note]) {}
   fn hush(self) {}
+  fn set_muted(self, _is_muted: Bool) {}
   fn say(self, _words: Str) {}
   fn clocks(self) -> Clocks? { Device.clocks() }
 }

@@ -20,6 +20,7 @@ pub FakeSpeaker is Speaker {
   fn wake(self) {}
   fn play(self, _notes: [Note]) {}
   fn hush(self) {}
+  fn set_muted(self, _is_muted: Bool) {}
   fn say(self, _words: Str) {}
 
   fn clocks(self) -> Clocks? {
@@ -72,6 +73,10 @@ pub fn last_played() -> List<Note> { Speaker.play.calls.last()?.args.notes else 
 // The latest stretch of music, as opposed to a footstep.
 pub fn last_music() -> List<Note> {
   Speaker.play.calls.last_where(call => call.args.notes.size > 2)?.args.notes else []
+}
+
+pub fn from_zero(notes: [Note]) -> List<Note> {
+  notes.map(note => Note { ..note, at: note.at - notes[0].at })
 }
 
 pub fn cart_strikes() -> List<Note> {

@@ -177,15 +177,20 @@ pub fn step(foot: Foot, stamp: F64) {
 
 fn run_on(foot: Foot, heard: Int) -> Footfall {
   footfall = @chase.tap(foot, heard)
-  Speaker.play(note.footstep(foot, footfall))
+  sound_step(note.footstep(foot, footfall))
   footfall
 }
 
 // Outside a chase, each key plays the sort of note that it answers.
 fn try_out(foot: Foot) -> Footfall {
   hit = Hit { tick: 0, foot, surface: :coconuts, pitch: if foot == :left { 55 } else { 69 } }
-  Speaker.play([note.cart_strike(hit, 0, 80)])
+  sound_step([note.cart_strike(hit, 0, 80)])
   :free
+}
+
+// A muted step isn't sent at all, or it could still be ringing when the sound came back.
+fn sound_step(notes: [note.Note]) {
+  if not settings.is_muted { Speaker.play(notes) }
 }
 
 // Returns whether the phrase has been judged.

@@ -2,11 +2,12 @@
 // follows.
 import ./audio/speaker { Speaker }
 import ./settings
+import ./words { muted, opening }
 
-pub var caption: Text = "Sound on. Try your feet with F and J, then press Space."
+pub var caption: Text = if settings.is_muted { muted } else { opening }
 
 pub fn announce(words: Str) {
-  @caption = words
+  show(words)
   speak(words)
 }
 
@@ -14,6 +15,8 @@ pub fn announce_after(news: Text?, words: Str) {
   if news is some(first) { announce("{first} {words}") } else { announce(words) }
 }
 
+pub fn show(words: Str) { @caption = words }
+
 pub fn speak(words: Str) {
-  if settings.has_voice { Speaker.say(words) }
+  if settings.has_voice and not settings.is_muted { Speaker.say(words) }
 }

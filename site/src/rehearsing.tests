@@ -2,7 +2,7 @@ import test_tabs { BrowserTab, css }
 import ./audio/note { Note }
 import ./audio/voices { Voice }
 import ./ears {
-  FakeSpeaker, cart_strikes, echo, gap_by_ear, is_told, last_music, last_played, last_said,
+  FakeSpeaker, cart_strikes, echo, from_zero, gap_by_ear, is_told, last_music, last_played, last_said,
   listen_until, music_time, open_at_haraka, wait_until,
 }
 
@@ -41,10 +41,6 @@ fn play(tab: BrowserTab, taps: [Tap], lag: Int = 0) {
 }
 
 fn verdict_signal() -> List<(Voice, Int)> { last_played().map(note => (note.voice, note.pitch)) }
-
-fn from_zero(notes: [Note]) -> List<Note> {
-  notes.map(note => Note { ..note, at: note.at - notes[0].at })
-}
 
 fn heard_so_far() -> (Int, Int, Int) {
   (Speaker.hush.calls.size, Speaker.play.calls.size, Speaker.say.calls.size)

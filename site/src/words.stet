@@ -9,6 +9,10 @@ pub const welcome = "Catch the Coconut Cart. Listen to the cart, and after the w
   + "rhythm back. F is your left foot, and J is your right. Press Space to run, R to rehearse, or "
   + "H for help."
 
+pub const opening = "Sound on. Try your feet with F and J, then press Space."
+pub const muted = "Muted. M brings the sound back."
+pub const unmuted = "Sound on."
+
 // Each has a heading and an explanation.
 pub const lessons: List<(Text, Text)> = [
   (

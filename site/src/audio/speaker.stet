@@ -13,6 +13,10 @@ pub port Speaker {
   // Drops every note, including those that are still to come.
   hush()
 
+  // Muting cuts the speech short, and no note is heard until it's undone. The music's clock runs
+  // on.
+  set_muted(is_muted: Bool)
+
   // Speaks, and cuts short whatever was being said.
   say(words: Str)
 }

@@ -7,10 +7,14 @@ import ./speaker { Speaker }
 import ./voices { Voice, sample_rate }
 
 // Notes join at `bus`, which is replaced to silence them all. `sounds` has each voice's samples.
-data Rig { context: AudioContext, sounds: List<AudioBuffer>, street: GainNode, bus: GainNode }
+data Rig { context: AudioContext, sounds: List<AudioBuffer>, street: Street, bus: GainNode }
+
+// Everything that's heard leaves by `outlet`, even the walls' echo.
+data Street { inlet: GainNode, outlet: GainNode }
 
 var rig: Rig? = none
 var stops = 0
+var outlet_gain = 1.0
 
 pub data WebSpeaker {}
 
@@ -23,6 +27,11 @@ pub WebSpeaker is Speaker {
   }
 
   fn hush(self) { replace_bus() }
+
+  fn set_muted(self, is_muted: Bool) {
+    if is_muted { @say("") } else { replace_street() }
+    set_outlet(if is_muted { 0.0 } else { 1.0 })
+  }
 
   fn say(self, words: Str) {
     if not window.supports("speechSynthesis") { return }
@@ -64,25 +73,27 @@ fn build_rig() -> Rig {
   sounds = Voice.all.map(voice => buffer_of([voice.samples()]))
   street = build_street(context)
   bus = GainNode(context)
-  bus.connect(street)
+  bus.connect(street.inlet)
   Rig { context, sounds, street, bus }
 }
 
 // Adds a little of the walls' reverberation, and rounds off the unison's peaks. A compressor would
 // do that too, but would delay the sound and flatten the climax.
-fn build_street(context: AudioContext) -> GainNode {
+fn build_street(context: AudioContext) -> Street {
   headroom = 4.0
   street = GainNode(context, gain: 0.62 / headroom)
   walls = ConvolverNode(context, buffer: reverberation(context.sample_rate))
   walls_volume = GainNode(context, gain: 0.3)
   curve = List.filled_by(2001, i => 0.92 * (headroom * (F64(i) / 1000.0 - 1.0)).tanh())
   limiter = WaveShaperNode(context, curve: curve)
+  outlet = GainNode(context, gain: @outlet_gain)
   street.connect(limiter)
   street.connect(walls)
   walls.connect(walls_volume)
   walls_volume.connect(limiter)
-  limiter.connect(context.destination)
-  street
+  limiter.connect(outlet)
+  outlet.connect(context.destination)
+  Street { inlet: street, outlet }
 }
 
 // A second of dying noise, which is different for each ear.
@@ -109,7 +120,23 @@ fn replace_bus() {
   if edit @rig is some(rig) {
     rig.bus.disconnect()
     rig.bus = GainNode(rig.context)
-    rig.bus.connect(rig.street)
+    rig.bus.connect(rig.street.inlet)
+  }
+}
+
+// It's turned down and not unplugged, since a browser may hold back notes that lead nowhere.
+fn set_outlet(gain: F64) {
+  @outlet_gain = gain
+  if @rig is some(rig) { rig.street.outlet.gain.value = gain }
+}
+
+// The old street may still echo with what was muted.
+fn replace_street() {
+  if edit @rig is some(rig) {
+    old_street = replace(edit rig.street, build_street(rig.context))
+    old_street.outlet.disconnect()
+    rig.bus.disconnect()
+    rig.bus.connect(rig.street.inlet)
   }
 }
 

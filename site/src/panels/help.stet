@@ -10,6 +10,7 @@ pub view Help() {
     aria-label="How to play"
     aria-describedby="lessons"
     on.close={controls.close_help()}
+    on.keydown={controls.press_in_help(event)}
   >
     <header>
       <h2>"How to play"</h2>
