@@ -4,6 +4,7 @@ import ./controls
 import ./game
 import ./guide
 import ./measuring
+import ./muting
 import ./panels/button { CommandButton }
 import ./panels/delay { Delay, DelayTitle }
 import ./panels/help { Help }
@@ -43,6 +44,7 @@ claim never uses Speaker.hush except [
   game.show_menu,
   game.measure_delay,
   measuring.abandon,
+  muting.drop_last_notes,
   rehearsing.begin,
   rehearsing.stop,
   rehearsing.come_back,

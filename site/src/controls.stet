@@ -61,6 +61,9 @@ pub fn run(command: Command) {
   // A command may take away a field that's being typed in, which then never hears that it was left.
   answer = entries.settle()
   match command {
+    // Each of these would judge the player by knocks that they couldn't hear.
+    :start | :again | :resume | :try_phrase | :measure if settings.is_muted =>
+      guide.announce_after(answer, words.needs_sound)
     :start | :again => game.start()
     :pause => game.pause()
     :resume => game.resume()

@@ -1,10 +1,19 @@
-// Keeps the speaker and the caption in step with whether the game is muted.
+// Keeps the speaker, the play and the caption in step with whether the game is muted.
 import ./audio/speaker { Speaker }
+import ./game
 import ./guide
+import ./measuring
+import ./rehearsing
 import ./settings
 import ./words
 
 var is_silenced = false
+
+live is_judging = (game.stage == :running and not game.chase.is_over())
+  or game.stage == :trying
+  or measuring.check is not none
+
+tested claim not (settings.is_muted and @is_judging)
 
 pub fn toggle() {
   settings.set_muted(not settings.is_muted)
@@ -23,5 +32,21 @@ fn follow_setting() {
   if settings.is_muted == @is_silenced { return }
   @is_silenced = settings.is_muted
   Speaker.set_muted(@is_silenced)
+  if @is_silenced { interrupt() }
   guide.show(if @is_silenced { words.muted } else { words.unmuted })
 }
+
+// Nobody can be judged by what they can't hear, so this does what a cut in the sound would.
+fn interrupt() {
+  match game.stage {
+    :running if not game.chase.is_over() => game.pause()
+    :trying => rehearsing.stop()
+    :delay | :rehearsal_delay if measuring.check is not none => measuring.abandon()
+    // The ending and a showing ask nothing of the player, and go on in silence.
+    :running | :showing => {}
+    else => drop_last_notes()
+  }
+}
+
+// A footstep or a verdict's signal could still be ringing when the sound came back.
+fn drop_last_notes() { Speaker.hush() }

@@ -1,13 +1,14 @@
 import test_tabs { BrowserTab, css, role }
 import ./ears {
-  FakeSpeaker, echo, from_zero, is_told, last_music, last_played, last_said, listen_until,
-  music_time, open_at_haraka,
+  FakeSpeaker, echo, from_zero, is_told, last_music, last_played, last_said, cart_strikes,
+  wait_until, listen_until, music_time, open_at_haraka,
 }
 import ./rules/route
 
 with test_tabs, Speaker = FakeSpeaker()
 
 const muted_caption = "Muted. M brings the sound back."
+const refusal = "That needs the sound. M brings it back."
 const saved_delay = 70
 
 fn press_all(tab: BrowserTab, keys: [Str]) {
@@ -69,6 +70,8 @@ test "a muted unison runs on to its results, and the score is kept" {
   expect has_just_muted(tab) and Speaker.hush.calls.size == hushes
   listen_until(music_time() + 15_000)
   expect caption(tab).starts_with("112 of 112 steps, for 11,480 points.") and sent_so_far() == sent
+  tab.press("space")
+  expect caption(tab) == refusal and tab.is_visible("Run again")
   tab.reload()
   expect tab.texts(css(".best")) == ["Best 11,480"] and tab.has_text("Haraka", "Best")
 }
@@ -91,7 +94,7 @@ test "a muted rehearsal is captioned, and gives an ordinary try once the sound i
   tab.press("up")
   expect caption(tab) == "Phrase 2, Moi Avenue, two bars behind." and sent_so_far() == (0, 1)
   press_all(tab, ["m", "space"])
-  expect ears.cart_strikes().map(it => it.pitch)
+  expect cart_strikes().map(it => it.pitch)
     == route.compose(42, :run).phrases[1].hits.map(it => it.pitch)
   echo(tab, lag: saved_delay)
   listen_until(music_time() + 500)
@@ -148,4 +151,123 @@ test "M works when nothing can be saved" {
   expect has_just_muted(tab) and sent_so_far() == (0, 0)
   tab.press("m")
   expect last_said() == "Sound on." and not is_speaker_muted()
+}
+
+// By the key, or from another tab.
+fn mute(tab: BrowserTab, is_from_outside: Bool) {
+  if not is_from_outside { return tab.press("m") }
+  tab.store(:local, "settings", `{"pace":"run","extra_delay":70,"is_dark":true,"is_muted":true}`)
+}
+
+test "muting pauses a chase at no cost, and the whole phrase is sounded before it's owed" {
+  set_time_limit(120s)
+  tab = after_keys(["space"])
+  echo(tab, lag: saved_delay)
+  second = cart_strikes()
+
+  // In the cue, among the cart's knocks, and among the runner's steps.
+  wait_until(second[1].at + each(-1000, 0, 4480 + saved_delay))
+  tab.press("f")
+  (sent, hushes) = (sent_so_far(), Speaker.hush.calls.size)
+  mute(tab, is_from_outside: each(false, true))
+  expect has_just_muted(tab)
+    and tab.is_visible("Carry on")
+    and Speaker.hush.calls.size == hushes + 1
+  tab.press("space")
+  listen_until(music_time() + 20_000)
+  expect caption(tab) == refusal and sent_so_far() == sent
+
+  tab.press("m")
+  listen_until(music_time() + 20_000)
+  expect is_told(tab, "Sound on.") and Speaker.play.calls.size == sent.0
+  tab.press("space")
+  expect cart_strikes().map(it => it.pitch) == second.map(it => it.pitch)
+  expect last_music().all(it => it.at > music_time()) and tab.texts(css("#score")) == ["140"]
+  echo(tab, lag: saved_delay)
+  expect is_told(tab, "Closer! One bar.") and tab.texts(css("#score")) == ["280"]
+}
+
+test "muting stops a try unjudged" {
+  tab = after_keys(["r", "space"])
+  listen_until(cart_strikes()[2].at)
+  sent = sent_so_far()
+  mute(tab, is_from_outside: each(false, true))
+  listen_until(music_time() + 20_000)
+  expect has_just_muted(tab) and tab.is_visible("Try it") and sent_so_far() == sent
+}
+
+test "muting ends a sound check, and keeps the old delay" {
+  tab = after_keys(each(["d", "space"][..], ["r", "d", "space"][..]))
+  for knock in last_music()[..11] {
+    wait_until(knock.at + 200)
+    tab.press("f")
+  }
+
+  mute(tab, is_from_outside: each(false, true))
+  listen_until(music_time() + 5000)
+  expect has_just_muted(tab) and tab.value("Extra milliseconds") == "70"
+}
+
+test "no chase, try or sound check starts while the game is muted" {
+  (keys, button) =
+    each((["l"][..], "Run after it"), (["r"][..], "Try it"), (["d"][..], "Measure it"))
+  tab = after_keys(keys)
+  tab.press("m")
+  sent = sent_so_far()
+  if each(true, false) { tab.press("space") } else { tab.click(button) }
+  listen_until(music_time() + 20_000)
+  expect caption(tab) == refusal and tab.is_visible(button)
+  expect is_speaker_muted() and sent_so_far() == sent
+}
+
+test "a showing goes on in silence, and keeps its notes for when the sound comes back" {
+  tab = after_keys(each(["r", "s", "m"][..], ["r", "m", "s"][..]))
+  (sent, hushes) = (sent_so_far(), Speaker.hush.calls.size)
+  listen_until(music_time() + 6000)
+  expect is_speaker_muted() and tab.is_visible("Stop") and sent.0 == 2
+  tab.press("m")
+  expect not is_speaker_muted() and tab.is_visible("Stop")
+  listen_until(music_time() + 8000)
+  expect is_told(tab, "Space tries it.")
+  expect Speaker.play.calls.size == 2 and Speaker.hush.calls.size == hushes
+}
+
+test "a footstep that's ringing is dropped" {
+  tab = after_keys(["f", "m"])
+  expect has_just_muted(tab) and Speaker.hush.calls.size == 1
+}
+
+table Move | key: Str {
+  mute     | "m"
+  space    | "space"
+  escape   | "escape"
+  rehearse | "r"
+  show     | "s"
+  delay    | "d"
+  help     | "h"
+  voice    | "v"
+  foot     | "f"
+  linger   | ""
+}
+
+test "whatever is pressed, a muted game is silent, and M changes nothing else that's saved" (
+  moves: [Move; 12],
+) {
+  set_time_limit(120s)
+  tab = after_keys(["v", "v"])
+  var is_muted = false
+  for move in [Move.mute] + moves[..6] + [Move.mute] + moves[6..] {
+    (sent, saved) = (sent_so_far(), tab.stored(:local, "settings") else "")
+    if move == :linger { listen_until(music_time() + 5000) } else { tab.press(move.key) }
+    if move == :mute {
+      expect tab.stored(:local, "settings")
+        == saved.replace("\"is_muted\":{is_muted}", "\"is_muted\":{not is_muted}")
+      is_muted = not is_muted
+      expect caption(tab) == (if is_muted { muted_caption } else { "Sound on." })
+    }
+
+    expect is_speaker_muted() == is_muted
+    if is_muted { expect Speaker.say.calls.size == sent.1 }
+    if is_muted and move != :show { expect Speaker.play.calls.size == sent.0 }
+  }
 }

@@ -181,7 +181,7 @@ test "a browser that can't make sound says so, and starts no try or showing" {
   expect tab.is_visible("Try it") and Speaker.play.calls.is_empty()
 }
 
-test "only the feet and Escape act in a try, and stopping it gives no verdict" {
+test "only the feet, Escape and M act in a try, and stopping it gives no verdict" {
   tab = after_keys(["r", "space"])
   heard = heard_so_far()
   for key in ["g", "up", "down", "s", "d", "r", "v", "l", "space"] { tab.press(key) }

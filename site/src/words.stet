@@ -12,6 +12,7 @@ pub const welcome = "Catch the Coconut Cart. Listen to the cart, and after the w
 pub const opening = "Sound on. Try your feet with F and J, then press Space."
 pub const muted = "Muted. M brings the sound back."
 pub const unmuted = "Sound on."
+pub const needs_sound = "That needs the sound. M brings it back."
 
 // Each has a heading and an explanation.
 pub const lessons: List<(Text, Text)> = [
