@@ -36,7 +36,7 @@
   & .stray { fill: #ff7a66; stroke: var(--night); stroke-width: 4; paint-order: stroke; font-size: 30px }
 }
 
-/* The coach has more to say than the chase, and a phone has to show that and nine buttons too. */
+/* The coach has more to say than the chase, and a phone has to show that and ten buttons too. */
 @media (max-width: 46rem) and (orientation: portrait) {
   .game:has(.charted) {
     grid-template-rows: 1fr auto auto;

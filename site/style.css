@@ -77,6 +77,7 @@
 .deck { display: grid; grid-template-columns: minmax(0, 1fr); min-height: 7.25rem }
 
 button.primary { background: var(--gold); color: var(--night); font-weight: 700 }
+button.mute[aria-pressed="true"] { background: var(--red); color: var(--cream) }
 button kbd { border-color: currentColor; background: none; color: inherit; opacity: 0.85 }
 
 .menu, .resting { display: grid; grid-template-columns: 1fr 20rem; gap: 1.5rem }
@@ -133,6 +134,15 @@ button kbd { border-color: currentColor; background: none; color: inherit; opaci
 
 @media (min-width: 60rem) {
   .menu { grid-template-columns: 1fr 25rem }
+}
+
+/* A phone has no height to spare for another row, so these take their padding from what's left. */
+@media (max-width: 46rem) {
+  .game > footer {
+    column-gap: 2px;
+
+    & button { flex: auto; gap: 0.15rem; min-width: max-content; max-width: 7.5rem; padding-inline: 2px }
+  }
 }
 
 @media (pointer: coarse) {

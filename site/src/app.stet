@@ -96,6 +96,11 @@ view Options() {
           class="ghost small"
           aria-pressed={settings.is_dark}
         />
+        :mute => <CommandButton
+          command={command}
+          class="ghost small mute"
+          aria-pressed={settings.is_muted}
+        />
         // Like Escape, this leaves the focus in the field, so a typed delay's answer isn't cut off.
         :menu | :come_back if game.stage is :delay | :rehearsal_delay => <CommandButton
           command={command}

@@ -23,8 +23,12 @@ fn after_keys(keys: [Str]) -> BrowserTab {
 
 fn caption(tab: BrowserTab) -> Text { tab.texts(css("#caption")).join("") }
 fn is_speaker_muted() -> Bool { Speaker.set_muted.calls.last()?.args.is_muted else false }
-fn has_just_muted(tab: BrowserTab) -> Bool { is_speaker_muted() and caption(tab) == muted_caption }
 fn sent_so_far() -> (Int, Int) { (Speaker.play.calls.size, Speaker.say.calls.size) }
+fn shows_muted(tab: BrowserTab) -> Bool { tab.attribute(css(".mute"), "aria-pressed") == "true" }
+
+fn has_just_muted(tab: BrowserTab) -> Bool {
+  is_speaker_muted() and shows_muted(tab) and caption(tab) == muted_caption
+}
 
 test "M silences the feet and the guide, and what was muted isn't played afterward" {
   tab = after_keys(["m"])
@@ -71,7 +75,7 @@ test "a muted unison runs on to its results, and the score is kept" {
   listen_until(music_time() + 15_000)
   expect caption(tab).starts_with("112 of 112 steps, for 11,480 points.") and sent_so_far() == sent
   tab.press("space")
-  expect caption(tab) == refusal and tab.is_visible("Run again")
+  expect caption(tab) == refusal and tab.is_visible("Run again") and shows_muted(tab)
   tab.reload()
   expect tab.texts(css(".best")) == ["Best 11,480"] and tab.has_text("Haraka", "Best")
 }
@@ -151,6 +155,28 @@ test "M works when nothing can be saved" {
   expect has_just_muted(tab) and sent_so_far() == (0, 0)
   tab.press("m")
   expect last_said() == "Sound on." and not is_speaker_muted()
+}
+
+test "every screen has a button that does what M does" {
+  keys = each("l", "space", "space escape", "d", "r", "r space", "r s", "r d")
+  tab = after_keys(keys.split(' ').list())
+  expect not shows_muted(tab)
+  tab.click("Mute")
+  expect has_just_muted(tab)
+  tab.click("Mute")
+  expect is_told(tab, "Sound on.") and not shows_muted(tab) and not is_speaker_muted()
+}
+
+test "on a phone, the button adds no row to a rehearsal's options" {
+  tab = test_tabs.open_blank_tab()
+  tab.add_touch_screen()
+  tab.visit("/?route=42")
+  tab.resize(each(360, 390), 700)
+  tab.press("r")
+  tops = tab.bounding_boxes(css("footer button")).map(box => box.y)
+  expect tops == List.filled(4, tops[0])
+  tab.tap("Mute")
+  expect has_just_muted(tab)
 }
 
 // By the key, or from another tab.
@@ -266,7 +292,7 @@ test "whatever is pressed, a muted game is silent, and M changes nothing else th
       expect caption(tab) == (if is_muted { muted_caption } else { "Sound on." })
     }
 
-    expect is_speaker_muted() == is_muted
+    expect shows_muted(tab) == is_muted and is_speaker_muted() == is_muted
     if is_muted { expect Speaker.say.calls.size == sent.1 }
     if is_muted and move != :show { expect Speaker.play.calls.size == sent.0 }
   }

@@ -2,8 +2,8 @@ import test_tabs { BrowserTab, css }
 import ./audio/note { Note }
 import ./audio/voices { Voice }
 import ./ears {
-  FakeSpeaker, cart_strikes, echo, from_zero, gap_by_ear, is_told, last_music, last_played, last_said,
-  listen_until, music_time, open_at_haraka, wait_until,
+  FakeSpeaker, cart_strikes, echo, from_zero, gap_by_ear, is_told, last_music, last_played,
+  last_said, listen_until, music_time, open_at_haraka, wait_until,
 }
 
 with test_tabs, Speaker = FakeSpeaker()
@@ -389,7 +389,7 @@ test "on a phone, every command has a button in view, even under the longest cap
   tab = after_keys(["l"])
   tab.resize(width, height)
   tab.tap("Rehearse")
-  expect_in_view(tab, 9, width, height)
+  expect_in_view(tab, 10, width, height)
   for label in ["Previous phrase", "Next phrase", "Next phrase", "Change gap", "Speaker delay"] {
     tab.tap(label)
   }
@@ -397,9 +397,9 @@ test "on a phone, every command has a button in view, even under the longest cap
   tab.type("Extra milliseconds", "999")
   tab.tap("Back to the phrase")
   expect last_said().contains("70 milliseconds. Phrase 2, Moi Avenue, one bar behind.")
-  expect_in_view(tab, 9, width, height)
+  expect_in_view(tab, 10, width, height)
   tab.tap("Try it")
-  expect_in_view(tab, 3, width, height)
+  expect_in_view(tab, 4, width, height)
   for label in ["Left foot", "Right foot", "Stop", "Show me", "Stop", "Back to the start"] {
     tab.tap(label)
   }
