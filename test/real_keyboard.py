@@ -87,6 +87,17 @@ class Layouts(unittest.TestCase):
                     press_letter(layout, letter)
                     self.assertIn(answer, browser.text("#caption"))
 
+    def test_m_works_on_every_layout_even_in_the_help(self):
+        for name, layout in LAYOUTS.items():
+            with self.subTest(name):
+                browser.open("/", LISTENER)
+                press_letter(layout, "m")
+                self.assertEqual(browser.text("#caption"), "Muted. M brings the sound back.")
+                press_letter(layout, "h")
+                browser.wait_for("document.querySelector('dialog')")
+                press_letter(layout, "m")
+                self.assertEqual(browser.run("heard"), ["Sound on."])
+
     def test_in_a_chase_the_feet_are_both_the_keys_with_bumps_and_f_and_j(self):
         for name, layout in LAYOUTS.items():
             with self.subTest(name):
