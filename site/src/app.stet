@@ -33,6 +33,13 @@ claim before Chase.replay(_, earliest) { Clocks.earliest returned earliest }
 claim never uses Chase.advance except [game.advance]
 claim never uses Chase.replay except [game.resume, rehearsing.begin]
 
+// Nothing is said while the game is muted, and nothing that judges the player starts.
+claim before Speaker.say(_) { not settings.is_muted }
+claim before game.start() { not settings.is_muted }
+claim before game.resume() { not settings.is_muted }
+claim before rehearsing.try_phrase() { not settings.is_muted }
+claim before game.measure_delay() { not settings.is_muted }
+
 // Only the task that follows a chase can set a best score.
 claim never uses settings.record_score except [game.follow_music]
 
@@ -49,6 +56,9 @@ claim never uses Speaker.hush except [
   rehearsing.stop,
   rehearsing.come_back,
 ]
+
+// Muting never drops the notes of something that goes on.
+claim before muting.drop_last_notes() { game.stage is not :running | :trying | :showing }
 
 // As an application, the game is given the letter keys that a screen reader would otherwise take.
 view Page() {

@@ -190,6 +190,8 @@ fn try_out(foot: Foot) -> Footfall {
 
 // A muted step isn't sent at all, or it could still be ringing when the sound came back.
 fn sound_step(notes: [note.Note]) {
+  claim before Speaker.play(_) { not settings.is_muted }
+
   if not settings.is_muted { Speaker.play(notes) }
 }
 

@@ -38,6 +38,9 @@ fn follow_setting() {
 
 // Nobody can be judged by what they can't hear, so this does what a cut in the sound would.
 fn interrupt() {
+  claim if old (game.stage == :running and not game.chase.is_over()) { game.pause called }
+  claim if old (game.stage == :trying) { rehearsing.stop called }
+
   match game.stage {
     :running if not game.chase.is_over() => game.pause()
     :trying => rehearsing.stop()

@@ -29,19 +29,22 @@ pub WebSpeaker is Speaker {
   fn hush(self) { replace_bus() }
 
   fn set_muted(self, is_muted: Bool) {
-    if is_muted { @say("") } else { replace_street() }
+    if is_muted { stop_speech() } else { replace_street() }
     set_outlet(if is_muted { 0.0 } else { 1.0 })
   }
 
   fn say(self, words: Str) {
-    if not window.supports("speechSynthesis") { return }
-    window.speech_synthesis.cancel()
-    if words.is_empty() { return }
+    stop_speech()
+    if words.is_empty() or not window.supports("speechSynthesis") { return }
     utterance = SpeechSynthesisUtterance(words)
     utterance.lang = "en"
     utterance.rate = 1.1
     window.speech_synthesis.speak(utterance)
   }
+}
+
+fn stop_speech() {
+  if window.supports("speechSynthesis") { window.speech_synthesis.cancel() }
 }
 
 fn wake_rig() {
