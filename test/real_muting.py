@@ -78,6 +78,18 @@ class Muting(unittest.TestCase):
                     browser.wait_for_drawing()
                 self.assertEqual(browser.run("speech"), ["(cut)"])
 
+    def test_another_tab_can_mute_one_that_is_getting_no_frames(self):
+        open_game()
+        browser.press("r")
+        browser.wait_for_drawing()
+        browser.run("""
+            window.requestAnimationFrame = () => 0
+            speech.length = 0
+            const other = document.body.appendChild(document.createElement("iframe"))
+            other.contentWindow.localStorage.settings = '{"is_muted": true}'
+        """)
+        browser.wait_for("speech.join() === '(cut)'")
+
 
 if __name__ == "__main__":
     # If Chromium hangs, ending it fails the tests that are left.

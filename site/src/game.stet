@@ -1,7 +1,7 @@
 // The chase that's under way, and the steps that tie its rules to the speaker.
 import ./audio/finale
 import ./audio/music
-import ./audio/note
+import ./audio/note { Note }
 import ./audio/speaker { Speaker }
 import ./guide
 import ./measuring
@@ -189,7 +189,7 @@ fn try_out(foot: Foot) -> Footfall {
 }
 
 // A muted step isn't sent at all, or it could still be ringing when the sound came back.
-fn sound_step(notes: [note.Note]) {
+fn sound_step(notes: [Note]) {
   claim before Speaker.play(_) { not settings.is_muted }
 
   if not settings.is_muted { Speaker.play(notes) }

@@ -13,8 +13,7 @@ pub port Speaker {
   // Drops every note, including those that are still to come.
   hush()
 
-  // Muting cuts the speech short, and no note is heard until it's undone. The music's clock runs
-  // on.
+  // Muting cuts the speech short. The notes and their clock go on, but none of them is heard.
   set_muted(is_muted: Bool)
 
   // Speaks, and cuts short whatever was being said.
