@@ -60,3 +60,58 @@ it's on route 42 at Haraka, with a saved delay of 70.
   scroll to it, as you already did for the other options.
 
 The sound check still takes 750 ms for −50 and two seconds for 400, which the owner has accepted.
+
+## 2027-01-08, a second look (3b2cc65)
+
+The code is the same as above, so those bugs and questions stand. This time I used touches, the
+mouse and the live clock, in headless Chromium. Nobody listened, the touch screen was emulated, and
+speech was only logged. Unless a line says otherwise, it's route 42 at Haraka, with a delay of 70.
+
+**Tried, with nothing wrong:**
+- Five faultless chases on the live clock, each of which landed every step: after 40 seconds of
+  silence, with the processor slowed six times, at 16 kHz with a delay of 500, asking for a 170 ms
+  buffer with a delay of −100 (those two at Mbio), and while the saved pace and bests changed.
+- Sound checks by touch with uneven taps, a try with overlapping thumbs, and really switching tabs
+  during a chase, a try and a sound check.
+- Space after clicking seven of the buttons, keys after a click on the page's margin, and holding
+  Space, Enter or Escape across a change of screen. The pads stay in view at 11 window sizes.
+- N and the delay's field in ten locales, seven odd addresses, and forced colors.
+- 100 stopped tries, and muting and unmuting 100 times, which left no audio nodes behind.
+
+### Bugs, worst first
+
+1. **On a touch screen, the step that follows a cut in the sound can throw the chase away.**
+   - Input: at 844 by 390, tap "Run after it" and echo phrase 1 on the pads, for 140 points. Land
+     two steps of phrase 2, and suspend the page's audio. Take step 3 in time, on the middle of the
+     right pad.
+   - Right: it stays paused with 140 points, and carries on with phrase 2 when asked. README.md says
+     that a cut costs no ground, and that only Space carries on. The ticket on cuts (f5b505b) says
+     that it stays paused if a foot is pressed. A player can't see a cut coming.
+   - Seen: the step presses "Back to the start", which has taken the pad's place. "The sound
+     stopped." is cut off by "Back at the Tusks.", and the chase can't be got back.
+   - At 390 by 700, a step three quarters of the way down the right pad does the same. One on its
+     middle presses "Carry on", so the chase starts again unasked.
+2. **On a touch screen, a late step in a try wipes the verdict and changes the phrase.**
+   - Input: at 390 by 700, tap "Rehearse" and "Try it". Echo phrase 1 two beats late, on the middle
+     of each pad.
+   - Right: "Stumbled. You missed step 1.", with the try's marks, still on phrase 1. README.md says
+     that taps outside your turn cost nothing, and the same steps by F and J can't change the phrase.
+     Rehearsing is meant for the player who's lost like this.
+   - Seen: the last step presses "Previous phrase". The verdict and its tip are cut off by "Phrase
+     16, The Old Port, two bars behind." A bar late, three steps press buttons, and it ends on
+     phrase 2. At 844 by 390, the buttons under the pads are "Show me" and "Change gap".
+3. **When nothing can be saved, a notice covers Pause and Mute during the chase.**
+   - Input: at 390 by 700 or 844 by 390, with the site's storage full, tap Mbio and "Run after it".
+     Then tap where Pause or Mute is.
+   - Right: the chase pauses. The ticket on cuts counted a notice that stays into a chase and covers
+     Pause as a fault, and muting is meant to take one touch.
+   - Seen: "Your changes couldn't be saved on this device." takes both taps, and the cart runs on.
+     At 390 by 700 it was still there after 30 seconds, and it also covers the bottom of both pads.
+     Blocked storage brings the same notice. "Dismiss" clears it.
+
+### For the owner to decide
+
+- **Should Space press the button that you've tabbed to?** It runs the screen's own command instead.
+  In a pause, Tab to Mute and press Space: the chase carries on, aloud. Enter does press a button.
+- **Should a failure to save be spoken?** The guide says nothing of bug 3's notice, so someone with
+  their eyes shut isn't told that their settings and best score won't be kept.
