@@ -1,10 +1,10 @@
 // What happens when the device cuts the sound, or is slow to start it.
-import test_tabs { BrowserTab, css, wait }
+import test_tabs { BrowserTab, css }
 import ./audio/note { Note }
 import ./audio/speaker { Speaker }
 import ./ears {
-  cart_strikes, echo, gap_by_ear, is_told, last_music, last_said, last_signal, listen_until,
-  music_time, open_at_haraka, wait_until,
+  cart_strikes, echo, gap_by_ear, is_told, last_music, last_said, last_signal, let_pass,
+  listen_until, music_time, open_at_haraka, wait_until,
 }
 import ./rules/hearing { Clocks }
 
@@ -54,11 +54,6 @@ DeviceSpeaker is Speaker {
 const saved_delay = 70
 const chase_cut = "The sound stopped. Space takes this phrase again, and Escape gives up."
 const check_cut = "The sound stopped, so nothing has changed. Space tries again."
-
-// The fake's clocks lag during a wait, so this takes a frame's time at most with each.
-fn let_pass(ms: Int) {
-  for gone in 0..ms by 250 { wait(Duration.from_ms(min(250, ms - gone))) }
-}
 
 // Takes each step of the latest phrase that's due by `time`.
 fn run_until(tab: BrowserTab, time: Int) {

@@ -9,11 +9,12 @@ import ./rules/hearing { Clocks }
 // The music's clock differs from the page's, so that code which mixes them up fails.
 const music_ahead_ms = 5000
 
-// `busy` is how long after an event the page gets round to reading the clocks.
-pub type FakeSpeaker { latency: Int, busy: Int, opened: Moment }
+// `busy` is how long after an event the page gets round to reading the clocks. The music
+// plays `speed` times too fast, so that a test which takes no steps can get to its end quickly.
+pub type FakeSpeaker { latency: Int, busy: Int, speed: Int, opened: Moment }
 
-pub fn FakeSpeaker.new(latency: Int = 0, busy: Int = 0) -> FakeSpeaker {
-  FakeSpeaker { latency, busy, opened: Clock.now() }
+pub fn FakeSpeaker.new(latency: Int = 0, busy: Int = 0, speed: Int = 1) -> FakeSpeaker {
+  FakeSpeaker { latency, busy, speed, opened: Clock.now() }
 }
 
 pub FakeSpeaker is Speaker {
@@ -25,7 +26,7 @@ pub FakeSpeaker is Speaker {
 
   fn clocks(self) -> Clocks? {
     page_time = (Clock.now() - @opened).ms() + @busy
-    Clocks { sent: page_time + music_ahead_ms, latency: @latency, page_time }
+    Clocks { sent: @speed * page_time + music_ahead_ms, latency: @latency, page_time }
   }
 }
 
@@ -52,6 +53,11 @@ pub fn wait_until(time: Int) { wait(Duration.from_ms(max(0, time - music_time())
 pub fn listen_until(time: Int) {
   wait_until(time)
   wait(250ms)
+}
+
+// The fake's clocks lag during a wait, so this takes a frame's time at most with each.
+pub fn let_pass(ms: Int) {
+  for gone in 0..ms by 250 { wait(Duration.from_ms(min(250, ms - gone))) }
 }
 
 // Waits for the next frame, which is held up for `ms` between its start and its look at the clocks.

@@ -1,8 +1,8 @@
 // Whoever has pressed Mute finds it in the same place, to bring the sound back.
-import test_tabs { wait }
+import test_tabs { BoundingBox, BrowserTab, css, wait }
 import ./audio/speaker { Speaker }
-import ./ears { FakeSpeaker, is_told }
-import ./thumbs { Device, desktop, open_on, sideways, spot_in, upright }
+import ./ears { FakeSpeaker, is_told, last_said, let_pass }
+import ./thumbs { Device, desktop, open_on, sideways, spot_in, upright, windows }
 
 with test_tabs, Speaker = FakeSpeaker()
 
@@ -26,4 +26,61 @@ test "a second press on Mute's spot brings the sound back to a chase or a try, a
     expect tab.attribute("Lights out", "aria-pressed") == "false"
     expect tab.attribute("Spoken guide", "aria-pressed") == "true"
   }
+}
+
+// Scrolls to it if need be, as the player would have to.
+fn find_mute(tab: BrowserTab) -> BoundingBox {
+  tab.focus("Mute")
+  tab.bounding_box("Mute")
+}
+
+test "pressing Mute never moves it, on any screen or in any window" {
+  set_time_limit(120s)
+  (width, height) = windows[each(0..windows.size)]
+  device = Device { width, height, has_touch: each(true, false) }
+  tab = open_on(device)
+
+  // These visit every screen but the results, most of them under a long caption.
+  for keys in ["l", "d", "space", "escape space", "space escape", "r", "space", "d", "escape s"] {
+    // In Chromium, Space would also press a button that was touched a moment ago.
+    for key in keys.split(' ') { tab.press_in(css("#game"), key) }
+    box = find_mute(tab)
+    for is_muted in [true, false] {
+      device.press_at(tab, spot_in(box))
+      expect tab.bounding_box("Mute") == box
+      expect tab.attribute("Mute", "aria-pressed") == "{is_muted}"
+    }
+  }
+}
+
+fn places_of_mute(tab: BrowserTab) -> List<BoundingBox> {
+  var places = List<BoundingBox>()
+  for (width, height) in windows {
+    tab.resize(width, height)
+    (page, box) = (tab.bounding_box(css("#game")), tab.bounding_box("Mute"))
+    places.push(BoundingBox { ..box, y: box.y - page.y })
+  }
+
+  places
+}
+
+fn expect_mute_to_stay_until(tab: BrowserTab, button: Str) {
+  places = places_of_mute(tab)
+  tab.press("m")
+  expect tab.is_visible("Left foot") and places_of_mute(tab) == places
+  let_pass(4000)
+  expect tab.is_visible(button) and places_of_mute(tab) == places
+  tab.press("m")
+  expect is_told(tab, "Sound on.") and places_of_mute(tab) == places
+}
+
+test "Mute keeps its place when a muted ending or showing runs out, in any window"
+    with Speaker = FakeSpeaker(speed: 10) {
+  set_time_limit(120s)
+  tab = open_on(each(upright, desktop))
+  for key in ["l", "space"] { tab.press(key) }
+  while last_said() != "It's over the edge!" { wait(250ms) }
+  expect_mute_to_stay_until(tab, "Run again")
+  for key in ["r", "s"] { tab.press(key) }
+  expect_mute_to_stay_until(tab, "Try it")
 }

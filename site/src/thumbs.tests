@@ -7,11 +7,19 @@ pub const upright = Device { width: 390, height: 700 }
 pub const sideways = Device { width: 844, height: 390 }
 pub const desktop = Device { width: 1280, height: 800, has_touch: false }
 
+// Each of the style sheets' layouts, in windows that are roomy, tight and too small for it.
+pub const windows: List<(Int, Int)> = [
+  (412, 915), (390, 700), (375, 553), (320, 568), (320, 440),
+  (844, 390), (667, 320), (568, 260),
+  (1280, 800), (700, 520), (820, 1180),
+]
+
 // Route 42 at Haraka, with a saved delay of 70 ms.
 pub fn open_on(device: Device) -> BrowserTab {
   tab = open_blank_tab()
   if device.has_touch { tab.add_touch_screen() }
   tab.resize(device.width, device.height)
+  tab.set_reduced_motion(true)  // A button would otherwise shrink a little as it's pressed.
   tab.store(:local, "settings", `{"pace": "run", "extra_delay": 70}`)
   tab.visit("/?route=42")
   tab.set_frame_rate(4)
