@@ -39,10 +39,8 @@
 /* The coach has more to say than the chase, and a phone has to show that and ten buttons too. */
 @media (max-width: 46rem) and (orientation: portrait) {
   .game:has(.charted) {
-    grid-template-rows: 1fr auto auto;
     gap: 0.4rem;
 
-    & .stage { min-height: 9rem }
     & .caption { padding-inline: 0.5rem; font-size: clamp(0.75rem, 2dvh, 0.95rem) }
   }
 

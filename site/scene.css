@@ -1,7 +1,6 @@
 /* The afternoon turns to sunset as the harbour nears. */
 .stage {
   position: relative;
-  min-height: 15rem;
   overflow: hidden;
   background: var(--sky) linear-gradient(transparent 5%, #ffdf9e 82%);
   transition: background-color 4s;

@@ -28,14 +28,27 @@
   background: none;
   color: var(--cream);
   outline: none;
+  overflow-anchor: none;
 
   & > footer { display: flex; flex-wrap: wrap; justify-content: center; gap: 0.25rem 0.75rem }
 }
 
-/* The picture is framed like a kanga, the printed cloth that has a saying along its hem. */
+/* The screens of play can follow each other unasked, so they share one height and one place for Mute. */
+.game.playing {
+  grid-template-rows: 1fr auto auto;
+  min-height: clamp(var(--least-height, 32rem), 100dvh, 62rem);
+
+  & > footer { justify-self: center; width: min(100%, 30rem) }
+  & > footer > :is(:first-child, .mute) { margin-inline-start: auto }
+  & .mute { flex: none; width: 15%; min-width: max-content }
+}
+
+/* The picture is framed like a kanga, the printed cloth that has a saying along its hem. A long
+   caption takes its room from the picture, so that it moves no button. */
 .kanga {
+  contain: size;
   display: grid;
-  grid-template: 1fr auto / minmax(0, 1fr);
+  grid-template: minmax(0, 1fr) auto / minmax(0, 1fr);
   padding: 16px;
   border-radius: 6px;
   background:
@@ -159,19 +172,17 @@ button kbd { border-color: currentColor; background: none; color: inherit; opaci
 
 @media (max-height: 32rem) and (orientation: landscape) {
   .game { grid-template-rows: minmax(12rem, 1fr) auto auto; gap: 0.3rem; padding: 0.3rem }
+  .game.playing { --least-height: 19rem }
   .kanga { padding: 4px; background: var(--red) }
   .caption { padding-block: 0.2rem; font-size: 0.9rem }
-  .stage, .deck, .pad { min-height: 4.5rem }
+  .deck, .pad { min-height: 4.5rem }
   .phrases, .choices .primary { height: 3rem }
 }
 
-/* There's no time to scroll during a chase. */
+/* A short phone has to show all of a chase and its results without scrolling. */
 @media (max-width: 46rem) and (max-height: 45rem) and (orientation: portrait) {
-  .game:has(.running) {
-    grid-template-rows: minmax(15rem, 1fr) auto auto;
-
-    & .stage { min-height: 9rem }
-    & .phrases { height: 3rem }
-    & .running { grid-template-rows: auto 26dvh }
-  }
+  .running { grid-template-rows: auto 26dvh }
+  .running .phrases { height: 3rem }
+  .outcome h1 { font-size: min(1.7rem, 6.5vw) }
+  .kanga:has(.outcome) .caption { padding-inline: 0.5rem; font-size: clamp(0.75rem, 2dvh, 0.95rem) }
 }

@@ -65,6 +65,7 @@ view Page() {
   <div
     id="game"
     class="game dark"
+    class.playing={game.stage is not :menu | :delay | :rehearsal_delay}
     role="application"
     aria-label="Catch the Coconut Cart"
     aria-describedby="caption"

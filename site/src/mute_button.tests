@@ -2,7 +2,7 @@
 import test_tabs { BoundingBox, BrowserTab, css, wait }
 import ./audio/speaker { Speaker }
 import ./ears { FakeSpeaker, is_told, last_said, let_pass }
-import ./thumbs { Device, desktop, open_on, sideways, spot_in, upright, windows }
+import ./thumbs { Device, desktop, devices, open_on, sideways, spot_in, upright }
 
 with test_tabs, Speaker = FakeSpeaker()
 
@@ -36,8 +36,7 @@ fn find_mute(tab: BrowserTab) -> BoundingBox {
 
 test "pressing Mute never moves it, on any screen or in any window" {
   set_time_limit(120s)
-  (width, height) = windows[each(0..windows.size)]
-  device = Device { width, height, has_touch: each(true, false) }
+  device = devices[each(0..devices.size)]
   tab = open_on(device)
 
   // These visit every screen but the results, most of them under a long caption.
@@ -55,8 +54,8 @@ test "pressing Mute never moves it, on any screen or in any window" {
 
 fn places_of_mute(tab: BrowserTab) -> List<BoundingBox> {
   var places = List<BoundingBox>()
-  for (width, height) in windows {
-    tab.resize(width, height)
+  for device in devices {
+    tab.resize(device.width, device.height)
     (page, box) = (tab.bounding_box(css("#game")), tab.bounding_box("Mute"))
     places.push(BoundingBox { ..box, y: box.y - page.y })
   }

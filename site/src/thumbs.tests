@@ -8,10 +8,18 @@ pub const sideways = Device { width: 844, height: 390 }
 pub const desktop = Device { width: 1280, height: 800, has_touch: false }
 
 // Each of the style sheets' layouts, in windows that are roomy, tight and too small for it.
-pub const windows: List<(Int, Int)> = [
-  (412, 915), (390, 700), (375, 553), (320, 568), (320, 440),
-  (844, 390), (667, 320), (568, 260),
-  (1280, 800), (700, 520), (820, 1180),
+pub const devices: List<Device> = [
+  upright,
+  sideways,
+  desktop,
+  Device { width: 412, height: 915 },
+  Device { width: 375, height: 553 },
+  Device { width: 320, height: 568, has_touch: false },
+  Device { width: 320, height: 440 },
+  Device { width: 667, height: 320, has_touch: false },
+  Device { width: 568, height: 260 },
+  Device { width: 700, height: 520 },
+  Device { width: 820, height: 1180 },
 ]
 
 // Route 42 at Haraka, with a saved delay of 70 ms.
