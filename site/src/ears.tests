@@ -67,6 +67,13 @@ pub fn stall_a_frame(ms: Int) {
   wait(250ms)
 }
 
+// Waits for the next frame, at which the browser reports that the sound has stopped.
+pub fn cut_the_sound() {
+  now = Speaker.clocks() else panic("the speaker has no clock")
+  Speaker.clocks.answer_next(Clocks { ..now, stops: 1 })
+  wait(250ms)
+}
+
 pub fn last_said() -> Text { Speaker.say.calls.last()?.args.words else "" }
 
 // Whether these were the guide's last words, and are the caption.

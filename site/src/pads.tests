@@ -1,0 +1,99 @@
+// What becomes of the steps that are still coming when a chase, a try or a showing stops.
+import test_tabs { BrowserTab, css, wait }
+import ./audio/note { Note }
+import ./audio/speaker { Speaker }
+import ./ears {
+  FakeSpeaker, cart_strikes, cut_the_sound, echo, is_told, last_said, let_pass, music_time,
+  wait_until,
+}
+import ./thumbs { Device, Spot, open_on, sideways, spot_in, upright }
+
+with test_tabs, Speaker = FakeSpeaker()
+
+const saved_delay = 70
+const beat_ms = 560
+const two_bars_ms = 4480
+
+fn spots_on_pads(tab: BrowserTab, down: F64 = 0.5) -> List<Spot> {
+  tab.bounding_boxes(css(".pad")).map(box => spot_in(box, down))
+}
+
+// Answers each of these knocks from two bars behind, and `late_ms` more.
+fn step_on(tab: BrowserTab, device: Device, pads: [Spot], strikes: [Note], late_ms: Int = 0) {
+  for strike in strikes {
+    due = strike.at + two_bars_ms + saved_delay + late_ms
+    let_pass(due - music_time())
+    device.press_at(tab, pads[if strike.pan < 0 { 0 } else { 1 }])
+  }
+}
+
+fn expect_pads_for(tab: BrowserTab, ms: Int, then: Str) {
+  let_pass(ms - 1)
+  expect tab.count(css(".pad")) == 2 and not tab.is_visible(then)
+  wait(1ms)
+  expect tab.count(css(".pad")) == 0 and tab.is_visible(then)
+}
+
+test "the steps that follow a cut leave the chase paused" {
+  set_time_limit(120s)
+  (device, down) = each((upright, 0.5), (upright, 0.75), (sideways, 0.5))
+  tab = open_on(device)
+  for key in ["l", "space"] { tab.press(key) }
+  echo(tab, lag: saved_delay)
+  (pads, strikes) = (spots_on_pads(tab, down), cart_strikes())
+  step_on(tab, device, pads, strikes[..2])
+  cut_the_sound()
+  step_on(tab, device, pads, strikes[2..])
+  expect is_told(tab, "The sound stopped. Space takes this phrase again, and Escape gives up.")
+  expect_pads_for(tab, 2000, then: "Carry on")
+  tab.tap("Carry on")
+  expect is_told(tab, "Two bars behind. Listen.") and tab.texts(css("#score")) == ["140"]
+}
+
+test "a late echo leaves the try's verdict, marks and phrase alone" {
+  set_time_limit(120s)
+  (device, beats_late) = each((upright, 2), (upright, 4), (sideways, 2))
+  tab = open_on(device)
+  for button in ["Rehearse", "Try it"] { tab.tap(button) }
+  said = Speaker.say.calls.size
+  step_on(tab, device, spots_on_pads(tab), cart_strikes(), late_ms: beats_late * beat_ms)
+  expect_pads_for(tab, 2000, then: "Try it")
+  expect is_told(tab, "Stumbled. You missed step 1.") and Speaker.say.calls.size == said + 1
+  expect tab.texts(css(".charted strong")) == ["Two bars", "Phrase 1"]
+  expect tab.texts(css(".chart .step"))[0] == "–"
+  tab.tap("Try it")
+  expect is_told(tab, "Listen, then echo.")
+}
+
+test "tapping along with the unison, and for five seconds more, leaves the results up" {
+  set_time_limit(120s)
+  tab = ears.open_at_haraka()
+  tab.press("space")
+  for _ in 0..14 { echo(tab, lag: saved_delay) }
+  var beats = 0, beats_after = 0
+  while beats_after * beat_ms < 5000 {
+    let_pass(beat_ms)
+    tab.click(if beats % 2 == 0 { "Left foot" } else { "Right foot" })
+    beats += 1
+    if last_said() != "Caught it!" { beats_after += 1 }
+  }
+
+  expect_pads_for(tab, 2000, then: "Run again")
+  expect tab.texts(css("#caption"))[0].starts_with("112 of 112 steps, for 11,480 points.")
+}
+
+test "the keys don't wait for the pads, and nor do the buttons after Stop or Pause" {
+  tab = ears.open_at_haraka()
+  for key in ["r", "space"] { tab.press(key) }
+  echo(tab, lag: saved_delay)
+  while last_said() != "Strong. Clean." { wait(50ms) }
+  wait(100ms)
+  tab.press("space")
+  expect is_told(tab, "Listen, then echo.")
+  tab.click("Stop")
+  expect tab.is_visible("Try it")
+  for key in ["escape", "space"] { tab.press(key) }
+  wait(1s)
+  tab.click("Pause")
+  expect tab.is_visible("Carry on")
+}
