@@ -2,7 +2,7 @@
 import test_tabs { BoundingBox, BrowserTab, css, wait }
 import ./audio/speaker { Speaker }
 import ./ears { FakeSpeaker, is_told, last_said, let_pass }
-import ./thumbs { Device, desktop, devices, open_on, sideways, spot_in, upright }
+import ./thumbs { Device, desktop, devices, open_on, places_of, sideways, spot_in, upright }
 
 with test_tabs, Speaker = FakeSpeaker()
 
@@ -52,25 +52,14 @@ test "pressing Mute never moves it, on any screen or in any window" {
   }
 }
 
-fn places_of_mute(tab: BrowserTab) -> List<BoundingBox> {
-  var places = List<BoundingBox>()
-  for device in devices {
-    tab.resize(device.width, device.height)
-    (page, box) = (tab.bounding_box(css("#game")), tab.bounding_box("Mute"))
-    places.push(BoundingBox { ..box, y: box.y - page.y })
-  }
-
-  places
-}
-
 fn expect_mute_to_stay_until(tab: BrowserTab, button: Str) {
-  places = places_of_mute(tab)
+  places = places_of(tab, "Mute")
   tab.press("m")
-  expect tab.is_visible("Left foot") and places_of_mute(tab) == places
+  expect tab.is_visible("Left foot") and places_of(tab, "Mute") == places
   let_pass(4000)
-  expect tab.is_visible(button) and places_of_mute(tab) == places
+  expect tab.is_visible(button) and places_of(tab, "Mute") == places
   tab.press("m")
-  expect is_told(tab, "Sound on.") and places_of_mute(tab) == places
+  expect is_told(tab, "Sound on.") and places_of(tab, "Mute") == places
 }
 
 test "Mute keeps its place when a muted ending or showing runs out, in any window"

@@ -4,9 +4,8 @@ import ./audio/note { Note }
 import ./audio/speaker { Speaker }
 import ./ears {
   FakeSpeaker, cart_strikes, cut_the_sound, echo, is_told, last_said, let_pass, music_time,
-  wait_until,
 }
-import ./thumbs { Device, Spot, open_on, sideways, spot_in, upright }
+import ./thumbs { Device, Spot, desktop, open_on, places_of, sideways, spot_in, upright }
 
 with test_tabs, Speaker = FakeSpeaker()
 
@@ -96,4 +95,88 @@ test "the keys don't wait for the pads, and nor do the buttons after Stop or Pau
   wait(1s)
   tab.click("Pause")
   expect tab.is_visible("Carry on")
+}
+
+// `waiting` is the button that follows a stop, and `ended` the one that follows the music's end.
+table Play | keys: Str | waiting: Str | ended: Str  | last_words: Str {
+  chase    | "space"   | "Carry on"   | "Run again" | "Space runs again"
+  a_try    | "r space" | "Try it"     | "Try it"    | "No steps."
+  showing  | "r s"     | "Try it"     | "Try it"    | "Space tries it."
+}
+
+// The ways that the play can stop, other than by the player's own key or button.
+type Stop = cut | leaving | other_tab | music_ends
+
+// Returns the button that should follow. The stop was a frame ago at most.
+fn stop_unasked(tab: BrowserTab, play: Play, stop: Stop) -> Str {
+  match stop {
+    :cut => cut_the_sound()
+    :leaving => {
+      tab.hide()
+      tab.show()
+    }
+    // Muting doesn't stop a showing.
+    :other_tab if play != :showing => {
+      tab.store(:local, "settings", `{"is_dark": true, "is_muted": true}`)
+    }
+    :other_tab | :music_ends => {
+      while not last_said().contains(play.last_words) { wait(250ms) }
+      return play.ended
+    }
+  }
+
+  play.waiting
+}
+
+type Gap = Int where 0 <= it < 1750
+type Hold = Int where 0 <= it <= 3000
+data Touch { is_left: Bool, after_ms: Gap, held_ms: Hold }
+
+test "however the play stops unasked, the pads are feet until two seconds after the last touch" (
+  play: Play,
+  stop: Stop,
+  touches: [Touch; 3],
+) with Speaker = FakeSpeaker(speed: 30) {
+  set_time_limit(120s)
+  tab = ears.open_at_haraka()
+  for key in play.keys.split(' ') { tab.press(key) }
+  button = stop_unasked(tab, play, stop)
+  caption = tab.texts(css("#caption"))
+  for touch in touches {
+    wait(Duration.from_ms(touch.after_ms))
+    played = Speaker.play.calls.size
+    tab.press(if touch.is_left { "f" } else { "j" })
+    tab.hover(if touch.is_left { "Left foot" } else { "Right foot" })
+    by_key = Speaker.play.calls[played..].map(call => call.args.notes)
+    tab.pointer_down()
+    wait(Duration.from_ms(touch.held_ms))
+    tab.pointer_up()
+    expect Speaker.play.calls[played..].map(call => call.args.notes) == by_key + by_key
+  }
+
+  expect_pads_for(tab, 2000, then: button)
+  expect tab.texts(css("#caption")) == caption
+}
+
+test "pads that aren't touched go two seconds after the stop, whatever the keys do meanwhile" {
+  play = each(Play.chase, Play.a_try, Play.showing)
+  tab = ears.open_at_haraka()
+  for key in play.keys.split(' ') { tab.press(key) }
+  tab.click("Left foot")
+  let_pass(1500)
+  button = stop_unasked(tab, play, :leaving)
+  let_pass(1000)
+  for key in ["f", "up", "m", "m", "l"] { tab.press(key) }
+  expect is_told(tab, "Lights on.")
+  expect_pads_for(tab, 1000, then: button)
+}
+
+test "a stop doesn't move the pads, in any window" with Speaker = FakeSpeaker(speed: 30) {
+  set_time_limit(120s)
+  (play, stop) = each((Play.chase, Stop.cut), (:chase, :music_ends), (:a_try, :music_ends))
+  tab = open_on(each(upright, desktop))
+  for key in "l {play.keys}".split(' ') { tab.press(key) }
+  places = places_of(tab, css(".pad"))
+  _ = stop_unasked(tab, play, stop)
+  expect places_of(tab, css(".pad")) == places
 }

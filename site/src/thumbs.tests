@@ -34,6 +34,18 @@ pub fn open_on(device: Device) -> BrowserTab {
   tab
 }
 
+// Where the target is on the page, in each device's window in turn.
+pub fn places_of(tab: BrowserTab, target: Str) -> List<BoundingBox> {
+  var places = List<BoundingBox>()
+  for device in devices {
+    tab.resize(device.width, device.height)
+    page = tab.bounding_box(css("#game"))
+    places.append(tab.bounding_boxes(target).map(box => BoundingBox { ..box, y: box.y - page.y }))
+  }
+
+  places
+}
+
 // In pixels from the window's top left corner.
 pub data Spot { x: F64, y: F64 }
 
