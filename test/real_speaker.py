@@ -221,6 +221,8 @@ class Cuts(unittest.TestCase):
         self.assertEqual(browser.text("#caption"), CUT)
         browser.press("f")
         browser.wait_for("live.state === 'running'")
+        browser.wait_for("document.querySelector('[aria-label=Paused]')")
+        self.assertEqual(browser.text("#caption"), CUT)
         self.assertIn("Carry on", browser.text(".deck"))
 
     def test_a_cut_that_is_over_at_once_still_pauses_the_chase(self):
@@ -243,7 +245,7 @@ class Cuts(unittest.TestCase):
             pressed = time.monotonic()
             browser.press(" ")
             browser.wait_for_drawing()
-            browser.wait_for("document.querySelector('[aria-label=Paused]')")
+            browser.wait_for("document.querySelector('#caption').textContent.includes('stopped')")
             self.assertGreater(time.monotonic() - pressed, 2.99)
             self.assertEqual(browser.text("#caption"), CUT)
 

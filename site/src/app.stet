@@ -1,10 +1,11 @@
 import ./audio/speaker { Speaker }
 import ./audio/web_speaker { WebSpeaker }
-import ./controls
+import ./controls { Command }
 import ./game
 import ./guide
 import ./measuring
 import ./muting
+import ./pads
 import ./panels/button { CommandButton }
 import ./panels/delay { Delay, DelayTitle }
 import ./panels/help { Help }
@@ -60,6 +61,9 @@ claim never uses Speaker.hush except [
 // Muting never drops the notes of something that goes on.
 claim before muting.drop_last_notes() { game.stage is not :running | :trying | :showing }
 
+// Only the player's own command, or two seconds of stillness, takes the pads away.
+claim never uses pads.put_away except [controls.run, pads.give_way]
+
 // As an application, the game is given the letter keys that a screen reader would otherwise take.
 view Page() {
   <div
@@ -78,7 +82,7 @@ view Page() {
       <p id="caption" class="caption" role="status">{guide.caption}</p>
     </div>
     <div class="deck">
-      match game.stage {
+      match pads.left_over else game.stage {
         :menu => <Menu/>
         :running => <Running/>
         :paused => <Paused/>
@@ -94,8 +98,11 @@ view Page() {
 }
 
 view Options() {
+  // The new screen's options wait with its other buttons, since another row would move the pads.
+  live commands: List<Command> = if pads.left_over is none { controls.offered(game.stage) } else { [:mute] }
+
   <footer>
-    for command in controls.offered(game.stage) {
+    for command in @commands {
       match command {
         :voice => <CommandButton
           command={command}

@@ -4,6 +4,7 @@ import ./entries
 import ./game
 import ./guide
 import ./muting
+import ./pads
 import ./rehearsing
 import ./rules/pace { Pace }
 import ./rules/route { Foot }
@@ -57,6 +58,7 @@ var has_been_welcomed = false
 
 pub fn run(command: Command) {
   @has_been_welcomed = true
+  stage_before = game.stage
 
   // A command may take away a field that's being typed in, which then never hears that it was left.
   answer = entries.settle()
@@ -95,6 +97,9 @@ pub fn run(command: Command) {
     }
     :mute => muting.toggle()
   }
+
+  // A screen that the player has asked for doesn't wait for their thumbs.
+  if game.stage != stage_before { pads.put_away() }
 }
 
 fn open_help() {

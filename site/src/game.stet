@@ -5,6 +5,7 @@ import ./audio/note { Note }
 import ./audio/speaker { Speaker }
 import ./guide
 import ./measuring
+import ./pads
 import ./rehearsing
 import ./rules/chase { Chase }
 import ./rules/hearing { Clocks }
@@ -77,6 +78,7 @@ pub fn start() {
 
 // The focus goes back to the game itself, since the button that had it is about to go.
 pub fn enter(next: Stage) {
+  if @stage is :running | :trying | :showing { pads.keep(@stage) }
   @stage = next
   @last_step = none
   measuring.stop()

@@ -195,10 +195,11 @@ test "muting pauses a chase at no cost, and the whole phrase is sounded before i
   wait_until(second[1].at + each(-1000, 0, 4480 + saved_delay))
   tab.press("f")
   (sent, hushes) = (sent_so_far(), Speaker.hush.calls.size)
-  mute(tab, is_from_outside: each(false, true))
-  expect has_just_muted(tab)
-    and tab.is_visible("Carry on")
-    and Speaker.hush.calls.size == hushes + 1
+  is_from_outside = each(false, true)
+  mute(tab, is_from_outside)
+  expect has_just_muted(tab) and Speaker.hush.calls.size == hushes + 1
+  if is_from_outside { ears.let_pass(2000) }
+  expect tab.is_visible("Carry on")
   tab.press("space")
   listen_until(music_time() + 20_000)
   expect caption(tab) == refusal and sent_so_far() == sent

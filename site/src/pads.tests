@@ -180,3 +180,15 @@ test "a stop doesn't move the pads, in any window" with Speaker = FakeSpeaker(sp
   _ = stop_unasked(tab, play, stop)
   expect places_of(tab, css(".pad")) == places
 }
+
+test "the pads wait for both thumbs, even if the device takes one's touch away" {
+  tab = open_on(upright)
+  for key in ["l", "space"] { tab.press(key) }
+  tab.finger_down("Left foot", 20.0, 20.0, finger: 1)
+  cut_the_sound()
+  tab.finger_down("Right foot", 20.0, 20.0, finger: 2)
+  tab.finger_up(finger: 2)
+  let_pass(3000)
+  tab.cancel_touch()
+  expect_pads_for(tab, 2000, then: "Carry on")
+}

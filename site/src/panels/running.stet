@@ -1,5 +1,6 @@
 // What's on show during a chase: the figures, the two feet and the story so far.
 import ../game
+import ../pads
 import ../rules/chase { Chase }
 import ../rules/round { Footfall, Round }
 import ../rules/route { District, Foot }
@@ -51,7 +52,12 @@ pub view Pad(foot: Foot, letter: Str, label: Str) {
     class="plain pad {foot.name}"
     aria-label={label}
     tabindex="-1"
-    on.pointerdown={game.step(foot, event.time_stamp)}
+    on.pointerdown={
+      pads.touch(event.id)
+      game.step(foot, event.time_stamp)
+    }
+    on.pointerup={pads.lift(event.id)}
+    on.pointerleave={pads.lift(event.id)}
   >
     <strong>{letter}</strong>
     <span>{label}</span>
