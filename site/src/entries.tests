@@ -1,8 +1,9 @@
 // What's said and shown when a route or a delay is typed.
 import test_tabs { BrowserTab, css, role }
 import ./audio/speaker { Speaker }
-import ./ears { FakeSpeaker, open_at_haraka }
+import ./ears { FakeSpeaker, open_at_haraka, said_since }
 import ./rules/route
+import ./thumbs
 
 with test_tabs, Speaker = FakeSpeaker()
 
@@ -20,7 +21,7 @@ fn answers(tab: BrowserTab, field: Str, typed: Str, way_out: Str) -> List<Text> 
   tab.type(field, typed)
   if way_out.has(' ') { tab.click(way_out) } else { tab.press(way_out) }
   expect tab.texts(role(:status)) == [ears.last_said()] and not tab.screen().contains("Dismiss")
-  Speaker.say.calls[before..].map(call => call.args.words)
+  said_since(before)
 }
 
 test "a typed route is refused or confirmed, and leaves nothing over the chase" {
@@ -157,4 +158,39 @@ test "a field that's left unedited gets no answer" {
   expect answers(tab, delay_field, "600", "enter") == [delay_refused]
   tab.press_in(delay_field, "escape")
   expect ears.last_said() == going_back
+}
+
+test "a press that leaves a refused route starts nothing, and a second press does" {
+  set_time_limit(120s)
+  device = each(thumbs.upright, thumbs.desktop)
+  (button, opening) = each(("Run after it", "Listen, then echo."), ("Rehearse", "Phrase 1,"))
+  tab = thumbs.open_on(device)
+  tab.type("Route", "10000")
+  spot = thumbs.spot_in(tab.bounding_box(button))
+  device.press_at(tab, spot)
+  expect said_since(0) == [route_refused] and ears.is_told(tab, route_refused)
+  expect tab.value("Route") == "42" and Speaker.play.calls.is_empty()
+  device.press_at(tab, spot)
+  expect ears.last_said().starts_with(opening) and tab.address() == "/?route=42"
+}
+
+test "one press runs a good route" {
+  tab = open_at_haraka()
+  tab.type("Route", "77")
+  tab.click("Run after it")
+  expect ears.is_told(tab, "Listen, then echo. Moi Avenue.")
+  expect ears.cart_strikes().map(it => it.pitch)
+    == route.compose(77, :run).phrases[0].hits.map(it => it.pitch)
+}
+
+test "a pace's words follow a refusal, and a sound check waits for a second press" {
+  tab = open_at_haraka()
+  tab.type("Route", "10000")
+  tab.click("Mbio")
+  expect said_since(0) == ["{route_refused} Mbio. Flat out, with trickier footwork."]
+  tab.press("d")
+  expect answers(tab, delay_field, "600", "Measure it") == [delay_refused]
+  expect Speaker.play.calls.is_empty()
+  tab.click("Measure it")
+  expect ears.is_told(tab, "Tap along.") and ears.last_music().size == 12
 }
