@@ -1,7 +1,9 @@
 // What's said and shown when a route or a delay is typed.
 import test_tabs { BrowserTab, css, role }
 import ./audio/speaker { Speaker }
+import ./controls
 import ./ears { FakeSpeaker, open_at_haraka, said_since }
+import ./game { Stage }
 import ./rules/route
 import ./thumbs
 
@@ -193,4 +195,78 @@ test "a pace's words follow a refusal, and a sound check waits for a second pres
   expect Speaker.play.calls.is_empty()
   tab.click("Measure it")
   expect ears.is_told(tab, "Tap along.") and ears.last_music().size == 12
+}
+
+// Each screen that has a field, with the keys that lead to it and a number that it refuses.
+table Form     | keys: Str | field: Str           | bad: Str | stage: Stage {
+  first_screen | "p p p"   | "Route"              | "10000"  | :menu
+  delay        | "d"       | "Extra milliseconds" | "600"    | :delay
+  rehearsal    | "r d"     | "Extra milliseconds" | "soon"   | :rehearsal_delay
+}
+
+fn Form.buttons(self) -> List<Text> {
+  labels = controls.offered(@stage).filter(it => it != :next_pace).map(it => Text(it.label))
+  if @stage == :menu { labels + ["Pole pole", "Haraka", "Mbio"] } else { labels }
+}
+
+fn Form.fill(self, typed: Str, is_muted: Bool, browser: Str) -> BrowserTab {
+  tab = test_tabs.open_tab("/?route=42", browser)
+  tab.store(
+    :local,
+    "settings",
+    "\{\"extra_delay\": 70, \"is_dark\": true, \"is_muted\": {is_muted}}",
+  )
+  for key in @keys.split(' ') { tab.press(key) }
+  tab.type(@field, typed)
+  tab
+}
+
+fn caption(tab: BrowserTab) -> Text { tab.texts(css("#caption")).join("") }
+
+test "whichever button leaves a field, it does what it would after Enter, and no refusal is lost" {
+  form = Form.all[each(0..Form.all.size)]
+  button = form.buttons()[each(0..form.buttons().size)]
+  (is_refused, is_muted) = each((true, false), (true, true), (false, false))
+  typed = if is_refused { form.bad } else { "77" }
+
+  // This player leaves the field first, and so hears the two answers one after the other.
+  patient = form.fill(typed, is_muted, browser: "patient")
+  expect patient.count(css("button:not(.pad)")) == form.buttons().size
+  patient.press("enter")
+  (answer, waiting, said) = (caption(patient), patient.screen(), Speaker.say.calls.size)
+  patient.click(button)
+  words = said_since(said)
+
+  hasty = form.fill(typed, is_muted, browser: "hasty")
+  (before, played) = (Speaker.say.calls.size, Speaker.play.calls.size)
+  hasty.click(button)
+  if is_refused and button is "Run after it" | "Rehearse" | "Measure it" {
+    expect hasty.screen() == waiting and Speaker.play.calls.size == played
+    expect said_since(before) == (if is_muted { [] } else { [answer] })
+  } else if is_refused or button.starts_with("Back") {
+    expect said_since(before) == words.map(it => "{answer} {it}")
+    expect caption(hasty).starts_with(answer)
+    expect hasty.screen().replace("{answer} ", "") == patient.screen()
+  } else {
+    expect said_since(before) == [answer] + words and hasty.screen() == patient.screen()
+  }
+}
+
+test "a press that slides off its button still gets the field's answer" {
+  tab = open_at_haraka()
+  tab.type("Route", "10000")
+  tab.hover("Run after it")
+  tab.pointer_down()
+  tab.point_at(css("#caption"), 5.0, 5.0)
+  tab.pointer_up()
+  expect said_since(0) == [route_refused] and tab.value("Route") == "42"
+  expect answers(tab, "Route", "77", "tab") == ["Route 77."]
+}
+
+test "the button that left a refused number has the focus, so the keys work" {
+  tab = open_at_haraka()
+  tab.type("Route", "10000")
+  tab.click("Run after it")
+  tab.press(each("space", "enter"))
+  expect ears.is_told(tab, "Listen, then echo. Moi Avenue.")
 }
