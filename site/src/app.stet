@@ -1,6 +1,7 @@
 import ./audio/speaker { Speaker }
 import ./audio/web_speaker { WebSpeaker }
 import ./controls { Command }
+import ./entries
 import ./game
 import ./guide
 import ./measuring
@@ -40,6 +41,11 @@ claim before game.start() { not settings.is_muted }
 claim before game.resume() { not settings.is_muted }
 claim before rehearsing.try_phrase() { not settings.is_muted }
 claim before game.measure_delay() { not settings.is_muted }
+
+// No press that leaves a refused number starts a chase, a rehearsal or a sound check.
+claim before game.start() { entries.settle() returned none | some(:taken(_)) }
+claim before rehearsing.open() { entries.settle() returned none | some(:taken(_)) }
+claim before game.measure_delay() { entries.settle() returned none | some(:taken(_)) }
 
 // Only the task that follows a chase can set a best score.
 claim never uses settings.record_score except [game.follow_music]
@@ -99,7 +105,11 @@ view Page() {
 
 view Options() {
   // The new screen's options wait with its other buttons, since another row would move the pads.
-  live commands: List<Command> = if pads.left_over is none { controls.offered(game.stage) } else { [:mute] }
+  live commands: List<Command> = if pads.left_over is none {
+    controls.offered(game.stage)
+  } else {
+    [:mute]
+  }
 
   <footer>
     for command in @commands {
@@ -119,11 +129,9 @@ view Options() {
           class="ghost small mute"
           aria-pressed={settings.is_muted}
         />
-        // Like Escape, this leaves the focus in the field, so a typed delay's answer isn't cut off.
         :menu | :come_back if game.stage is :delay | :rehearsal_delay => <CommandButton
           command={command}
           class="ghost small"
-          on.mousedown.prevent={}
         />
         :pause | :stop | :help | :delay => <CommandButton command={command} class="ghost small"/>
         else => {}

@@ -59,17 +59,27 @@ var has_been_welcomed = false
 pub fn run(command: Command) {
   @has_been_welcomed = true
   stage_before = game.stage
+  entries.leave_field_for(purpose_of(command), () => carry_out(command))
 
-  // A command may take away a field that's being typed in, which then never hears that it was left.
-  answer = entries.settle()
+  // A screen that the player has asked for doesn't wait for their thumbs.
+  if game.stage != stage_before { pads.put_away() }
+}
+
+table purpose_of(command: Command) -> entries.Purpose {
+  :start or :again or :rehearse or :measure => :starting
+  :menu or :come_back                       => :going_back
+  else                                      => :other
+}
+
+fn carry_out(command: Command) {
   match command {
     // Each of these would judge the player by knocks that they couldn't hear.
     :start | :again | :resume | :try_phrase | :measure if settings.is_muted =>
-      guide.announce_after(answer, words.needs_sound)
+      guide.announce(words.needs_sound)
     :start | :again => game.start()
     :pause => game.pause()
     :resume => game.resume()
-    :menu => game.show_menu(answer)
+    :menu => game.show_menu()
     :help => open_help()
     :delay => game.show_delay()
     :measure => game.measure_delay()
@@ -79,9 +89,9 @@ pub fn run(command: Command) {
     :next_phrase => rehearsing.change(rehearsing.current.moved(1))
     :previous_phrase => rehearsing.change(rehearsing.current.moved(-1))
     :next_gap => rehearsing.change(rehearsing.current.closer())
-    :come_back => rehearsing.come_back(answer)
+    :come_back => rehearsing.come_back()
     :stop => rehearsing.stop()
-    :next_pace => choose_pace(Pace.all[(Int(settings.pace) + 1) % Pace.all.size])
+    :next_pace => set_pace(Pace.all[(Int(settings.pace) + 1) % Pace.all.size])
     :new_route => {
       settings.choose_route((settings.seed + Random.below(9998)) % 9999 + 1)
       guide.announce("Route {settings.seed}.")
@@ -97,9 +107,6 @@ pub fn run(command: Command) {
     }
     :mute => muting.toggle()
   }
-
-  // A screen that the player has asked for doesn't wait for their thumbs.
-  if game.stage != stage_before { pads.put_away() }
 }
 
 fn open_help() {
@@ -114,7 +121,9 @@ pub fn close_help() {
   guide.speak("Press Space to run.")
 }
 
-pub fn choose_pace(pace: Pace) {
+pub fn choose_pace(pace: Pace) { entries.leave_field_for(:other, () => set_pace(pace)) }
+
+fn set_pace(pace: Pace) {
   settings.choose_pace(pace)
   guide.announce("{pace.title}. {pace.meaning}")
 }

@@ -76,7 +76,9 @@ pub fn cut_the_sound() {
 
 pub fn last_said() -> Text { Speaker.say.calls.last()?.args.words else "" }
 
-pub fn said_since(count: Int) -> List<Text> { Speaker.say.calls[count..].map(call => call.args.words) }
+pub fn said_since(count: Int) -> List<Text> {
+  Speaker.say.calls[count..].map(call => call.args.words)
+}
 
 // Whether these were the guide's last words, and are the caption.
 pub fn is_told(tab: BrowserTab, words: Str) -> Bool {

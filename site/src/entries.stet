@@ -7,13 +7,22 @@ import ./settings
 // The number is none if the text isn't a whole number.
 pub type Entry = route(Int?) | delay(Int?)
 
+pub type Answer = taken(Text) | refused(Text)
+
+// What a key or a button is for, which decides how it shares the guide with a field's answer.
+pub type Purpose = starting | going_back | other
+
 pub var pending: Entry? = none
+
+// A button takes the focus as it goes down, but the field's answer waits to hear what it does.
+var is_button_down = false
 
 pub fn hold(entry: Entry) { @pending = entry }
 
 // Returns the answer to what was typed, if anything was. Its number is read back from the settings,
 // so that it's the one in use.
-pub fn settle() -> Text? {
+pub fn settle() -> Answer? {
+  @is_button_down = false
   match try @pending.take() {
     :route(typed) => settle_route(typed)
     :delay(typed) => settle_delay(typed)
@@ -21,24 +30,48 @@ pub fn settle() -> Text? {
 }
 
 pub fn leave_field() {
-  if settle() is some(answer) { guide.announce(answer) }
+  if not @is_button_down and settle() is some(:taken(words) | :refused(words)) {
+    guide.announce(words)
+  }
 }
 
-fn settle_route(typed: Int?) -> Text {
+pub fn begin_press() { @is_button_down = @pending is not none }
+
+pub fn abandon_press() {
+  if replace(edit @is_button_down, false) { leave_field() }
+}
+
+// Answers any number that's being typed, and then lets a key or a button `act`, if it may.
+pub fn leave_field_for(purpose: Purpose, act: fn()) {
+  match settle() {
+    none => guide.answer(none, act)
+    some(:refused(words)) if purpose == :starting => guide.announce(words)
+    some(:refused(words)) => guide.answer(words, act)
+    some(:taken(words)) if purpose == :going_back => guide.answer(words, act)
+    some(:taken(words)) => {
+      guide.announce(words)
+      guide.answer(none, act)
+    }
+  }
+}
+
+fn settle_route(typed: Int?) -> Answer {
   if typed is some(number) and Seed.of(number) is some(seed) {
     settings.choose_route(seed)
-    return "Route {settings.seed}."
+    return :taken("Route {settings.seed}.")
   }
 
-  "A route is a whole number from 1 to 9,999. Still route {settings.seed}."
+  :refused("A route is a whole number from 1 to 9,999. Still route {settings.seed}.")
 }
 
-fn settle_delay(typed: Int?) -> Text {
+fn settle_delay(typed: Int?) -> Answer {
   if typed is some(number) and ExtraDelay.of(number) is some(delay) {
     settings.set_extra_delay(delay)
-    return "Allowing for {settings.extra_delay} milliseconds."
+    return :taken("Allowing for {settings.extra_delay} milliseconds.")
   }
 
-  "The delay is a whole number from minus 100 to 500. "
-    + "Still allowing for {settings.extra_delay} milliseconds."
+  :refused(
+    "The delay is a whole number from minus 100 to 500. "
+      + "Still allowing for {settings.extra_delay} milliseconds."
+  )
 }

@@ -229,26 +229,33 @@ test "whichever button leaves a field, it does what it would after Enter, and no
   (is_refused, is_muted) = each((true, false), (true, true), (false, false))
   typed = if is_refused { form.bad } else { "77" }
 
+  hasty = form.fill(typed, is_muted, browser: "hasty")
+  expect hasty.count(css("button:not(.pad)")) == form.buttons().size
+  before = Speaker.say.calls.size
+  hasty.click(button)
+  (heard, is_silent) = (said_since(before), Speaker.play.calls.is_empty())
+
   // This player leaves the field first, and so hears the two answers one after the other.
   patient = form.fill(typed, is_muted, browser: "patient")
-  expect patient.count(css("button:not(.pad)")) == form.buttons().size
   patient.press("enter")
   (answer, waiting, said) = (caption(patient), patient.screen(), Speaker.say.calls.size)
-  patient.click(button)
-  words = said_since(said)
+  if button == "New route" {
+    // It's picked at random, so they type the one that the other player got.
+    patient.type("Route", hasty.value("Route"))
+    patient.press("enter")
+  } else {
+    patient.click(button)
+  }
 
-  hasty = form.fill(typed, is_muted, browser: "hasty")
-  (before, played) = (Speaker.say.calls.size, Speaker.play.calls.size)
-  hasty.click(button)
+  words = said_since(said)
   if is_refused and button is "Run after it" | "Rehearse" | "Measure it" {
-    expect hasty.screen() == waiting and Speaker.play.calls.size == played
-    expect said_since(before) == (if is_muted { [] } else { [answer] })
+    expect hasty.screen() == waiting and is_silent
+    expect heard == (if is_muted { [] } else { [answer] })
   } else if is_refused or button.starts_with("Back") {
-    expect said_since(before) == words.map(it => "{answer} {it}")
-    expect caption(hasty).starts_with(answer)
+    expect heard == words.map(it => "{answer} {it}") and caption(hasty).starts_with(answer)
     expect hasty.screen().replace("{answer} ", "") == patient.screen()
   } else {
-    expect said_since(before) == [answer] + words and hasty.screen() == patient.screen()
+    expect heard == [answer] + words and hasty.screen() == patient.screen()
   }
 }
 

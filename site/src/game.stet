@@ -115,14 +115,13 @@ pub fn leave_chase() {
   @shot = Camera {}
 }
 
-// Any `news` is said first.
-pub fn show_menu(news: Text?) {
+pub fn show_menu() {
   claim enter(:menu) called
 
   Speaker.hush()
   leave_chase()
   enter(:menu)
-  guide.announce_after(news, "Back at the Tusks. Press Space to run.")
+  guide.announce("Back at the Tusks. Press Space to run.")
 }
 
 pub fn show_delay() {

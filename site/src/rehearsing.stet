@@ -37,14 +37,13 @@ pub fn change(take chosen: Rehearsal) {
   guide.announce(words.for_rehearsal(@current))
 }
 
-// Comes back from the delay's screen, where a sound check may be under way. Any `news` is said
-// first.
-pub fn come_back(news: Text?) {
+// Comes back from the delay's screen, where a sound check may be under way.
+pub fn come_back() {
   claim game.enter(:rehearsing) called
 
   Speaker.hush()
   game.enter(:rehearsing)
-  guide.announce_after(news, "{words.for_rehearsal(@current)} Space tries it.")
+  guide.announce("{words.for_rehearsal(@current)} Space tries it.")
 }
 
 pub fn try_phrase() {

@@ -1,10 +1,22 @@
 import widgets/shortcuts { KeyCaps }
 import ../controls { Command }
+import ../entries
+
+// A button that may take the focus from a number's field.
+pub view Button(children: view(), ...button) {
+  <button
+    type="button"
+    on.mousedown={entries.begin_press()}
+    on.mouseleave={entries.abandon_press()}
+    ...
+  >
+    children()
+  </button>
+}
 
 // A button that shows its key.
 pub view CommandButton(command: Command, ...button) {
-  <button
-    type="button"
+  <Button
     aria-label={command.label}
     aria-keyshortcuts={command.keys}
     on.click={controls.run(command)}
@@ -12,5 +24,5 @@ pub view CommandButton(command: Command, ...button) {
   >
     {command.label}
     <KeyCaps keys={command.keys}/>
-  </button>
+  </Button>
 }

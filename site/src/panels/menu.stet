@@ -3,7 +3,7 @@ import ../controls
 import ../entries
 import ../rules/pace { Pace }
 import ../settings
-import ./button { CommandButton }
+import ./button { Button, CommandButton }
 import ./number_field { NumberField }
 
 pub view Title() {
@@ -19,7 +19,7 @@ pub view Menu() {
   <section class="menu" aria-label="Choose a run">
     <div class="paces" role="group" aria-label="Pace">
       for pace in Pace.all {
-        <button
+        <Button
           class="plain"
           aria-label={pace.title}
           aria-pressed={pace == settings.pace}
@@ -30,7 +30,7 @@ pub view Menu() {
           if settings.best_at(pace) > 0 {
             <span class="best">"Best {settings.best_at(pace).with_commas()}"</span>
           }
-        </button>
+        </Button>
       }
     </div>
     <div class="choices">
