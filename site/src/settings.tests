@@ -44,3 +44,73 @@ test "a score that can't be saved is told at the end of the results, and holds u
   tab.press("escape")
   expect tab.texts(css(".best")) == ["Best 11,480"]
 }
+
+// Each is a way to make the page's first save. A step is a key, a button, or a number to type.
+const ways_to_save: List<Text> = [
+  "p", "l", "v", "m", "h,m", "space,m", "r,space,m", "10000,Mbio",
+  "d,200,enter", "d,200,escape", "d,200,Measure it", "d,200,Mute", "r,d,200,Back to the phrase",
+  "d,space,tap along",
+]
+
+fn take_step(tab: BrowserTab, step: Str) {
+  if step.to_int() is not none {
+    tab.type(css("input"), step)
+  } else if step == "tap along" {
+    for knock in ears.last_music() {
+      ears.wait_until(knock.at + 200)
+      tab.press("f")
+    }
+
+    let_pass(1000)
+  } else if step == step.lower_ascii() {
+    tab.press(step)
+  } else {
+    tab.click(step)
+  }
+}
+
+// `heard` is all that was said, and `later` is the screen after two more saves.
+data Outcome { heard: List<Text>, caption: Text, screen: Text, later: Text }
+
+fn outcome_of(steps: Str, saved: Str, is_full: Bool) -> Outcome {
+  tab = ears.open_game("/?route=42")
+  tab.store(:local, "settings", saved)
+  tab.set_storage_full(is_full)
+  said = Speaker.say.calls.size
+  for step in steps.split(',') { take_step(tab, step) }
+  (heard, caption, screen) = (ears.said_since(said), tab.texts(css("#caption"))[0], tab.screen())
+  for key in ["m", "m"] { tab.press(key) }
+  outcome = Outcome { heard, caption, screen, later: tab.screen() }
+  tab.close()
+  outcome
+}
+
+fn expect_only_a_warning(steps: Str, saved: Str) {
+  roomy = outcome_of(steps, saved, is_full: false)
+  full = outcome_of(steps, saved, is_full: true)
+  expect full.caption == "{roomy.caption} {warning}"
+  expect full.heard == roomy.heard.map(it => if it == roomy.caption { full.caption } else { it })
+  expect full.screen.replace(" {warning}", "") == roomy.screen and full.later == roomy.later
+}
+
+test "whichever save fails first, its answer ends with the warning, and nothing else differs" {
+  set_time_limit(120s)
+  expect_only_a_warning(ways_to_save[each(0..ways_to_save.size)], `{"is_dark": true}`)
+}
+
+test "the warning is spoken as the sound or the guide comes back, and captioned until then" {
+  expect_only_a_warning(each("m", "v", "p"), each(`{"is_muted": true}`, `{"has_voice": false}`))
+}
+
+test "a lost score is told in the results, if it's the first loss, however the ending goes"
+    with Speaker = FakeSpeaker(speed: 10) {
+  (earlier, in_ending) = (each("f", "v"), each("f", "m"))
+  tab = open_at_haraka()
+  tab.set_storage_full(true)
+  for key in [earlier, "space"] { tab.press(key) }
+  while not tab.has_text(css("#caption"), "It's over the edge!") { let_pass(250) }
+  tab.press(in_ending)
+  expect not tab.screen().contains(warning)
+  tab.press("escape")
+  expect tab.texts(css("#caption"))[0].ends_with(warning) == (earlier == "f")
+}

@@ -1,0 +1,54 @@
+#!/usr/bin/env python3
+"""Checks the built page with storage that's really full, or blocked, which a page test can't be."""
+import os
+import signal
+import sys
+import unittest
+
+sys.dont_write_bytecode = True
+from chromium import Chromium
+
+WARNING = "This device won't keep your settings or scores."
+
+FULL = """
+    localStorage.clear()
+    localStorage.filler = ""
+    for (let size = 1 << 23; size >= 1; size >>= 1) {
+        try { localStorage.filler += "x".repeat(size) } catch {}
+    }"""
+
+BLOCKED = """
+    Object.defineProperty(window, "localStorage", {
+        get() { throw new DOMException("Access is denied.", "SecurityError") }
+    })"""
+
+
+def setUpModule():
+    global browser
+    browser = Chromium(os.environ["SITE"])
+    unittest.addModuleCleanup(browser.close)
+
+
+class Storage(unittest.TestCase):
+    def test_only_the_first_failed_save_is_told_and_no_notice_appears(self):
+        for name, setup in [("full", FULL), ("blocked", BLOCKED)]:
+            with self.subTest(name):
+                browser.open("/", setup)
+                for key, answer in [
+                    ("r", "Phrase 1, .* Escape goes back."),
+                    ("Escape", "Back at the Tusks. Press Space to run."),
+                    ("p", f"Haraka. Quick. Low is left, high is right. {WARNING}"),
+                    ("l", "Lights out."),
+                    ("p", "Mbio. Flat out, with trickier footwork."),
+                ]:
+                    browser.press(key)
+                    self.assertRegex(browser.text("#caption"), f"^{answer}$")
+                    self.assertEqual(browser.run("document.body.innerText"),
+                                     browser.run("document.querySelector('#game').innerText"))
+
+
+if __name__ == "__main__":
+    # If Chromium hangs, ending it fails the tests that are left.
+    signal.signal(signal.SIGALRM, lambda *_: browser.process.kill())
+    signal.alarm(300)
+    unittest.main()
