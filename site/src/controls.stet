@@ -97,9 +97,8 @@ fn carry_out(command: Command) {
       guide.announce("Route {settings.seed}.")
     }
     :voice => {
-      if settings.has_voice { guide.announce("Spoken guide off.") }
       settings.toggle_voice()
-      if settings.has_voice { guide.announce("Spoken guide on.") }
+      guide.announce(if settings.has_voice { "Spoken guide on." } else { "Spoken guide off." })
     }
     :lights_out => {
       settings.toggle_dark()

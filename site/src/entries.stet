@@ -31,7 +31,7 @@ pub fn settle() -> Answer? {
 
 pub fn leave_field() {
   if not @is_button_down and settle() is some(:taken(words) | :refused(words)) {
-    guide.announce(words)
+    guide.answer(() => guide.announce(words))
   }
 }
 
@@ -44,13 +44,13 @@ pub fn abandon_press() {
 // Answers any number that's being typed, and then lets a key or a button `act`, if it may.
 pub fn leave_field_for(purpose: Purpose, act: fn()) {
   match settle() {
-    none => guide.answer(none, act)
+    none => guide.answer(act)
     some(:refused(words)) if purpose == :starting => guide.announce(words)
-    some(:refused(words)) => guide.answer(words, act)
-    some(:taken(words)) if purpose == :going_back => guide.answer(words, act)
+    some(:refused(words)) => guide.answer(act, news: words)
+    some(:taken(words)) if purpose == :going_back => guide.answer(act, news: words)
     some(:taken(words)) => {
       guide.announce(words)
-      guide.answer(none, act)
+      guide.answer(act)
     }
   }
 }

@@ -40,6 +40,9 @@ pub var last_step: Step? = none
 // The score that the chase had to beat, as it was when the chase ended.
 pub var best_before = 0
 
+// Whether this chase's score was the first save to fail, which its results then say.
+var owes_warning = false
+
 // The picture follows the music that's being heard, and not what's being sent.
 pub var shot = Camera {}
 
@@ -143,13 +146,15 @@ fn sound_cue() {
 fn keep_score() {
   @best_before = settings.best_at(@chase.route.pace)
   settings.record_score(@chase.route.pace, @chase.score())
+  @owes_warning = settings.take_warning()
 }
 
 fn finish() {
   @shot.follow(@chase, finale.ends(@chase))
   enter(:finished)
   tally = words.tally(@chase, @best_before)
-  guide.announce("{tally} Space runs again, R rehearses, and Escape goes back.")
+  results = "{tally} Space runs again, R rehearses, and Escape goes back."
+  guide.announce(if @owes_warning { "{results} {words.not_kept}" } else { results })
 }
 
 // `stamp` is when the key went down, which on a busy page is earlier than now.

@@ -2,23 +2,29 @@
 // follows.
 import ./audio/speaker { Speaker }
 import ./settings
-import ./words { muted, opening }
+import ./words { muted, not_kept, opening }
 
 pub var caption: Text = if settings.is_muted { muted } else { opening }
 
-// What has to be heard ahead of the answer that's being given.
-var news: Text? = none
+// `had_voice` lets the guide finish the answer in which it's turned off.
+data Answer { news: Text?, had_voice: Bool }
 
-// New words cut the old short, so whatever `act` has the guide say or show begins with `first`.
-pub fn answer(first: Text?, act: fn()) {
-  if first is some(words) { show(words) }
-  @news = first
+var answering: Answer? = none
+
+// New words cut the old short. So whatever `act` has the guide say or show begins with any `news`,
+// and ends with the warning if a save has just failed for the first time.
+pub fn answer(act: fn(), news: Text? = none) {
+  if news is some(words) { show(words) }
+  @answering = Answer { news, had_voice: settings.has_voice }
   act()
-  @news = none
+  @answering = none
+  _ = settings.take_warning()
 }
 
 fn in_full(words: Str) -> Text {
-  if @news is some(first) { "{first} {words}" } else { words }
+  Answer { news, .. } = @answering else return words
+  text: Text = if news is some(first) { "{first} {words}" } else { words }
+  if settings.is_warning_due { "{text} {not_kept}" } else { text }
 }
 
 pub fn announce(words: Str) {
@@ -29,5 +35,6 @@ pub fn announce(words: Str) {
 pub fn show(words: Str) { @caption = in_full(words) }
 
 pub fn speak(words: Str) {
-  if settings.has_voice and not settings.is_muted { Speaker.say(in_full(words)) }
+  has_voice = settings.has_voice or (@answering?.had_voice else false)
+  if has_voice and not settings.is_muted { Speaker.say(in_full(words)) }
 }

@@ -38,7 +38,7 @@ task await_last_knock {
 
     heard = clocks.heard_at(began.round().to_int_clamped(), 0)
     if sound == :playing and @check is some(check) and heard >= check.ends() {
-      conclude(check)
+      guide.answer(() => conclude(check))
       return stop()
     }
   }

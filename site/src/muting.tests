@@ -152,7 +152,8 @@ test "M works when nothing can be saved" {
   tab = open_at_haraka()
   tab.set_storage_full(true)
   press_all(tab, ["m", "f"])
-  expect has_just_muted(tab) and sent_so_far() == (0, 0)
+  expect caption(tab) == "{muted_caption} This device won't keep your settings or scores."
+  expect is_speaker_muted() and shows_muted(tab) and sent_so_far() == (0, 0)
   tab.press("m")
   expect last_said() == "Sound on." and not is_speaker_muted()
 }

@@ -13,6 +13,7 @@ pub const opening = "Sound on. Try your feet with F and J, then press Space."
 pub const muted = "Muted. M brings the sound back."
 pub const unmuted = "Sound on."
 pub const needs_sound = "That needs the sound. M brings it back."
+pub const not_kept = "This device won't keep your settings or scores."
 
 // Each has a heading and an explanation.
 pub const lessons: List<(Text, Text)> = [
