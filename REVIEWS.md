@@ -1,5 +1,9 @@
 # Reviews
 
+The ticket "Buttons under my thumbs, and two lost messages" (12bbfac) dealt with both reviews below.
+M after Tab in the help and the count of slips stand as limits, which README.md gives. The other bugs
+are fixed, and the questions are settled.
+
 ## 2027-01-08, after "A key to mute" (73ad6cd)
 
 I drove the built page in headless Chromium. Nobody listened to it. Unless a line says otherwise,
