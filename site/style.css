@@ -28,7 +28,7 @@
   background: none;
   color: var(--cream);
   outline: none;
-  overflow-anchor: none;
+  overflow-anchor: none; /* A page that has been scrolled would otherwise follow the caption. */
 
   & > footer { display: flex; flex-wrap: wrap; justify-content: center; gap: 0.25rem 0.75rem }
 }
