@@ -197,6 +197,19 @@ test "a cut ends the sound check, drops the rest of its knocks and keeps the old
   expect is_told(tab, check_cut) and tab.value("Extra milliseconds") == "70"
 }
 
+test "a cut in a rehearsal's sound check leaves the way back to the phrase" {
+  tab = open_at_haraka()
+  for key in ["r", "up", "g", "d", "space"] { tab.press(key) }
+  ears.tap_along(tab, last_music()[..10])
+  Device.cut()
+  let_pass(250)
+  expect is_told(tab, check_cut) and tab.value("Extra milliseconds") == "70"
+  expect tab.is_visible("Measure it") and tab.is_visible("Back to the phrase")
+  expect not tab.is_visible("Back to the start")
+  tab.press("escape")
+  expect is_told(tab, "Phrase 2, Moi Avenue, one bar behind. Space tries it.")
+}
+
 test "a cut stops a try unjudged, whether or not it's reported, and the next starts afresh" {
   // The last of these is after a chase's verdict, and just before a try's.
   into_ms = each(1000, 9500, 13_500)

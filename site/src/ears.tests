@@ -145,3 +145,11 @@ pub fn echo(
 
   listen_until(music_time() + 500)
 }
+
+// Taps `lag` milliseconds after each of these knocks of a sound check.
+pub fn tap_along(tab: BrowserTab, knocks: [Note], lag: Int = 200) {
+  for knock in knocks {
+    wait_until(knock.at + lag)
+    tab.press("f")
+  }
+}

@@ -277,3 +277,15 @@ test "the button that left a refused number has the focus, so the keys work" {
   tab.press(each("space", "enter"))
   expect ears.is_told(tab, "Listen, then echo. Moi Avenue.")
 }
+
+test "in a muted game, a refused route is captioned first, and the need for sound second" {
+  tab = open_at_haraka()
+  tab.press("m")
+  tab.type("Route", "10000")
+  for told in [route_refused, "That needs the sound. M brings it back."] {
+    tab.click("Run after it")
+    expect caption(tab) == told and tab.is_visible("Run after it")
+  }
+
+  expect Speaker.say.calls.is_empty() and Speaker.play.calls.is_empty()
+}

@@ -159,3 +159,19 @@ test "each phrase's count of steps can be read without a mouse" {
   tab.press("escape")
   expect tab.texts(css(".phrase .fraction > *")) == counts
 }
+
+test "another tab's pace waits for the first screen, and changes no paused chase or its rehearsal" {
+  tab = ears.open_at_haraka()
+  tab.press("space")
+  echo(tab, lag: 70)
+  tab.press("escape")
+  open_game().click("Mbio")
+  tab.press("space")
+  expect cart_strikes()[1].at - cart_strikes()[0].at == 280
+  echo(tab, lag: 70)
+  expect last_said() == "Closer! One bar." and tab.texts(css("#score")) == ["280"]
+  for key in ["escape", "r", "space"] { tab.press(key) }
+  expect tab.is_visible("Stop") and cart_strikes()[1].at - cart_strikes()[0].at == 280
+  for _ in 0..2 { tab.press("escape") }
+  expect tab.texts(css(".paces [aria-pressed=true] strong")) == ["Mbio"]
+}

@@ -1,24 +1,17 @@
-import test_tabs { BrowserTab }
+import test_tabs
 import ./ears {
-  FakeSpeaker, echo, last_music, last_said, listen_until, music_time, open_game, wait_until,
+  FakeSpeaker, echo, last_music, last_said, listen_until, music_time, open_game, tap_along, is_told,
 }
 
 with test_tabs, Speaker = FakeSpeaker(latency: 40)
-
-fn tap_along(tab: BrowserTab, lag: Int) {
-  tab.press("space")
-  for knock in last_music() {
-    wait_until(knock.at + lag)
-    tab.press("f")
-  }
-}
 
 test "a measured delay replaces the old one, is kept, and is allowed for in the chase" {
   tab = open_game()
   tab.press("d")
   tab.type("Extra milliseconds", "70")
   tab.press("enter")
-  tap_along(tab, 210)
+  tab.press("space")
+  tap_along(tab, last_music(), lag: 210)
   listen_until(music_time() + 800)
   expect last_said() == "Allowing for 170 milliseconds. Escape goes back."
   expect tab.value("Extra milliseconds") == "170"
@@ -33,7 +26,8 @@ test "a measured delay replaces the old one, is kept, and is allowed for in the 
 test "a check that's abandoned, or gets no taps, changes nothing" {
   tab = open_game()
   tab.press("d")
-  tap_along(tab, 210)
+  tab.press("space")
+  tap_along(tab, last_music(), lag: 210)
   tab.press("escape")
   listen_until(music_time() + 2000)
   tab.press("d")
@@ -64,5 +58,19 @@ test "a typed delay is kept when Escape goes back" {
   tab.press("d")
   tab.type("Extra milliseconds", "200")
   for key in ["escape", "d"] { tab.press(key) }
+  expect tab.value("Extra milliseconds") == "200"
+}
+
+test "a sound check goes on when the window loses the focus" with Speaker = FakeSpeaker() {
+  tab = ears.open_at_haraka()
+  for key in ["d", "space"] { tab.press(key) }
+  knocks = last_music()
+  tap_along(tab, knocks[..2])
+  tab.hide()
+  tab.show()
+  tap_along(tab, knocks[2..])
+  expect is_told(tab, "Tap along.")
+  listen_until(music_time() + 800)
+  expect is_told(tab, "Allowing for 200 milliseconds. Escape goes back.")
   expect tab.value("Extra milliseconds") == "200"
 }

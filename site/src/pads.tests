@@ -192,3 +192,34 @@ test "the pads wait for both thumbs, even if the device takes one's touch away" 
   tab.cancel_touch()
   expect_pads_for(tab, 2000, then: "Carry on")
 }
+
+test "leaving the window during the unison gives the results at once, and their buttons later" {
+  set_time_limit(120s)
+  tab = ears.open_at_haraka()
+  tab.press("space")
+  for _ in 0..14 { echo(tab, lag: saved_delay) }
+  let_pass(4000)
+  expect is_told(tab, "Caught it!")
+  tab.hide()
+  tab.show()
+  expect is_told(
+    tab,
+    "112 of 112 steps, for 11,480 points. That's your best at this pace. "
+      + "Space runs again, R rehearses, and Escape goes back.",
+  )
+  expect_pads_for(tab, 2000, then: "Run again")
+}
+
+test "R takes the waiting pads away at once, and rehearses the chase's worst phrase" {
+  tab = ears.open_at_haraka()
+  tab.press("space")
+  for misses in [0, 2] { echo(tab, misses, lag: saved_delay) }
+  expect is_told(tab, "Ragged.")
+  let_pass(1000)
+  cut_the_sound()
+  let_pass(500)
+  expect tab.count(css(".pad")) == 2
+  tab.press("r")
+  expect last_said().starts_with("Phrase 2, Moi Avenue, two bars behind.")
+  expect tab.count(css(".pad")) == 0 and tab.is_visible("Try it")
+}

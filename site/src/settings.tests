@@ -45,6 +45,31 @@ test "a score that can't be saved is told at the end of the results, and holds u
   expect tab.texts(css(".best")) == ["Best 11,480"]
 }
 
+test "only the first score that can't be saved is told" {
+  set_time_limit(120s)
+  keys = "Space runs again, R rehearses, and Escape goes back."
+  tab = open_at_haraka()
+  tab.set_storage_full(true)
+  for rest in ["That's your best at this pace. {keys} {warning}", "Your best is 11,480. {keys}"] {
+    tab.press("space")
+    for _ in 0..14 { echo(tab, lag: 70) }
+    let_pass(15_000)
+    expect is_told(tab, "112 of 112 steps, for 11,480 points. {rest}")
+  }
+}
+
+test "a refusal, a button's words and the warning are one line, even as the guide is turned off" {
+  tab = open_at_haraka()
+  tab.set_storage_full(true)
+  tab.type("Route", "10000")
+  tab.click("Spoken guide")
+  line = "A route is a whole number from 1 to 9,999. Still route 42. Spoken guide off. {warning}"
+  expect is_told(tab, line)
+  tab.press("p")
+  expect tab.texts(css("#caption")) == ["Mbio. Flat out, with trickier footwork."]
+  expect ears.said_since(0) == [line]
+}
+
 // Each is a way to make the page's first save. A step is a key, a button, or a number to type.
 const ways_to_save: List<Text> = [
   "p", "l", "v", "m", "h,m", "space,m", "r,space,m", "10000,Mbio",
