@@ -1,6 +1,7 @@
 import ./audio/speaker { Speaker }
 import ./audio/web_speaker { WebSpeaker }
-import ./controls { Command }
+import ./commands { Command }
+import ./controls
 import ./entries
 import ./game
 import ./guide
@@ -105,14 +106,14 @@ view Page() {
 
 view Options() {
   // The new screen's options wait with its other buttons, since another row would move the pads.
-  live commands: List<Command> = if pads.left_over is none {
-    controls.offered(game.stage)
+  live offered: List<Command> = if pads.left_over is none {
+    commands.offered(game.stage)
   } else {
     [:mute]
   }
 
   <footer>
-    for command in @commands {
+    for command in @offered {
       match command {
         :voice => <CommandButton
           command={command}

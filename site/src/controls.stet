@@ -1,6 +1,6 @@
 // Everything has a key and answers aloud, so that the whole game can be played without looking.
 import widgets/shortcuts
-import ./entries
+import ./commands { Command, offered, shortcut }
 import ./game
 import ./guide
 import ./muting
@@ -11,47 +11,6 @@ import ./rules/route { Foot }
 import ./settings
 import ./words
 
-pub table Command | label: Str           | keys: Str {
-  start           | "Run after it"       | "space"
-  pause           | "Pause"              | "escape"
-  resume          | "Carry on"           | "space"
-  menu            | "Back to the start"  | "escape"
-  again           | "Run again"          | "space"
-  next_pace       | "Change pace"        | "p"
-  new_route       | "New route"          | "n"
-  help            | "How to play"        | "h"
-  delay           | "Speaker delay"      | "d"
-  measure         | "Measure it"         | "space"
-  rehearse        | "Rehearse"           | "r"
-  try_phrase      | "Try it"             | "space"
-  show_phrase     | "Show me"            | "s"
-  next_phrase     | "Next phrase"        | "up"
-  previous_phrase | "Previous phrase"    | "down"
-  next_gap        | "Change gap"         | "g"
-  stop            | "Stop"               | "escape"
-  come_back       | "Back to the phrase" | "escape"
-  voice           | "Spoken guide"       | "v"
-  lights_out      | "Lights out"         | "l"
-  mute            | "Mute"               | "m"
-}
-
-pub fn offered(stage: game.Stage) -> List<Command> { own_commands(stage) + [Command.mute] }
-
-table own_commands(stage: game.Stage) -> List<Command> {
-  :menu               => [:start, :rehearse, :next_pace, :new_route, :help, :delay, :voice, :lights_out]
-  :delay              => [:measure, :menu]
-  :running            => [:pause]
-  :paused             => [:resume, :rehearse, :menu, :voice, :lights_out]
-  :finished           => [:again, :rehearse, :menu, :voice, :lights_out]
-  :rehearsing         => [:try_phrase, :show_phrase, :next_phrase, :previous_phrase, :next_gap, :delay, :menu, :voice, :lights_out]
-  :rehearsal_delay    => [:measure, :come_back]
-  :trying or :showing => [:stop]
-}
-
-pub fn shortcut(command: Command) -> shortcuts.Command<Command> {
-  shortcuts.Command { id: command, label: command.label, keys: command.keys }
-}
-
 pub var is_helping = false
 var listener = shortcuts.Listener()
 var has_been_welcomed = false
@@ -59,16 +18,10 @@ var has_been_welcomed = false
 pub fn run(command: Command) {
   @has_been_welcomed = true
   stage_before = game.stage
-  entries.leave_field_for(purpose_of(command), () => carry_out(command))
+  guide.answer_press(command, () => carry_out(command))
 
   // A screen that the player has asked for doesn't wait for their thumbs.
   if game.stage != stage_before { pads.put_away() }
-}
-
-table purpose_of(command: Command) -> entries.Purpose {
-  :start or :again or :rehearse or :measure => :starting
-  :menu or :come_back                       => :going_back
-  else                                      => :other
 }
 
 fn carry_out(command: Command) {
@@ -120,7 +73,7 @@ pub fn close_help() {
   guide.speak("Press Space to run.")
 }
 
-pub fn choose_pace(pace: Pace) { entries.leave_field_for(:other, () => set_pace(pace)) }
+pub fn choose_pace(pace: Pace) { guide.answer_press(:next_pace, () => set_pace(pace)) }
 
 fn set_pace(pace: Pace) {
   settings.choose_pace(pace)

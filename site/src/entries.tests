@@ -1,7 +1,7 @@
 // What's said and shown when a route or a delay is typed.
 import test_tabs { BrowserTab, css, role }
 import ./audio/speaker { Speaker }
-import ./controls
+import ./commands
 import ./ears { FakeSpeaker, open_at_haraka, said_since }
 import ./game { Stage }
 import ./rules/route
@@ -205,7 +205,7 @@ table Form     | keys: Str | field: Str           | bad: Str | stage: Stage {
 }
 
 fn Form.buttons(self) -> List<Text> {
-  labels = controls.offered(@stage).filter(it => it != :next_pace).map(it => Text(it.label))
+  labels = commands.offered(@stage).filter(it => it != :next_pace).map(it => Text(it.label))
   if @stage == :menu { labels + ["Pole pole", "Haraka", "Mbio"] } else { labels }
 }
 

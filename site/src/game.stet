@@ -40,9 +40,6 @@ pub var last_step: Step? = none
 // The score that the chase had to beat, as it was when the chase ended.
 pub var best_before = 0
 
-// Whether this chase's score was the first save to fail, which its results then say.
-var owes_warning = false
-
 // The picture follows the music that's being heard, and not what's being sent.
 pub var shot = Camera {}
 
@@ -146,15 +143,14 @@ fn sound_cue() {
 fn keep_score() {
   @best_before = settings.best_at(@chase.route.pace)
   settings.record_score(@chase.route.pace, @chase.score())
-  @owes_warning = settings.take_warning()
+  guide.hold_warning_for_results()
 }
 
 fn finish() {
   @shot.follow(@chase, finale.ends(@chase))
   enter(:finished)
   tally = words.tally(@chase, @best_before)
-  results = "{tally} Space runs again, R rehearses, and Escape goes back."
-  guide.announce(if @owes_warning { "{results} {words.not_kept}" } else { results })
+  guide.announce_results("{tally} Space runs again, R rehearses, and Escape goes back.")
 }
 
 // `stamp` is when the key went down, which on a busy page is earlier than now.

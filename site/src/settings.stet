@@ -20,8 +20,7 @@ Saved is Json
 // A change that can't be saved still holds until the page is left. A notice would cover the
 // controls, so the guide gives a warning instead, for the first such change alone.
 live saved = storage.slot("settings", Saved {}, shows_notice: false)
-var has_warned = false
-pub live is_warning_due = @saved.has_failed and not @has_warned
+pub live has_save_failed = @saved.has_failed
 
 pub live pace = @saved.value.pace
 pub live extra_delay: ExtraDelay = @saved.value.extra_delay
@@ -38,13 +37,6 @@ pub fn set_extra_delay(delay: ExtraDelay) { @saved.change(it => it.extra_delay =
 pub fn toggle_voice() { @saved.change(it => it.has_voice = not it.has_voice) }
 pub fn toggle_dark() { @saved.change(it => it.is_dark = not it.is_dark) }
 pub fn set_muted(chosen: Bool) { @saved.change(it => it.is_muted = chosen) }
-
-// Returns whether the warning was due. If so, it's now the caller's to give.
-pub fn take_warning() -> Bool {
-  was_due = @is_warning_due
-  if was_due { @has_warned = true }
-  was_due
-}
 
 pub fn best_at(run_at: Pace) -> Int { @saved.value.best_by_pace.get(run_at.name) else 0 }
 

@@ -1,13 +1,14 @@
 import widgets/shortcuts { KeyCaps }
-import ../controls { Command }
-import ../entries
+import ../commands { Command }
+import ../controls
+import ../guide
 
 // A button that may take the focus from a number's field.
 pub view Button(children: view(), ...button) {
   <button
     type="button"
-    on.mousedown={entries.begin_press()}
-    on.mouseleave={entries.abandon_press()}
+    on.mousedown={guide.begin_press()}
+    on.mouseleave={guide.abandon_press()}
     ...
   >
     children()

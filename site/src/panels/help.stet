@@ -1,6 +1,7 @@
 // How to play. The guide reads the same words aloud.
 import widgets/dialog
 import widgets/shortcuts
+import ../commands
 import ../controls
 import ../words
 
@@ -19,6 +20,6 @@ pub view Help() {
     <div id="lessons" class="stack">
       for i, lesson in words.lessons key i { <p><strong>"{lesson.0} "</strong>{lesson.1}</p> }
     </div>
-    <div><shortcuts.Sheet commands={controls.offered(:menu).map(controls.shortcut)}/></div>
+    <div><shortcuts.Sheet commands={commands.offered(:menu).map(commands.shortcut)}/></div>
   </dialog.Dialog>
 }

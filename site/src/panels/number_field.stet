@@ -1,5 +1,6 @@
 import editing { Draft }
 import ../entries
+import ../guide
 
 // A field that shows the number in use, except while another is being typed.
 pub view NumberField(in_use: Int, on.entry: Int?, ...input) {
@@ -16,7 +17,7 @@ pub view NumberField(in_use: Int, on.entry: Int?, ...input) {
   <input
     value={edit @typed}
     on.input={on.entry(@typed.value())}
-    on.blur={entries.leave_field()}
+    on.blur={guide.answer_field()}
     on.keydown.enter={Window.focus("game")}
     ...
   />
