@@ -19,6 +19,7 @@ import ./rehearsing
 import ./rules/chase { Chase }
 import ./rules/hearing { Clocks }
 import ./scene/scene { Scene }
+import ./screen
 import ./settings
 
 with Speaker = WebSpeaker {}
@@ -66,7 +67,7 @@ claim never uses Speaker.hush except [
 ]
 
 // Muting never drops the notes of something that goes on.
-claim before muting.drop_last_notes() { game.stage is not :running | :trying | :showing }
+claim before muting.drop_last_notes() { screen.stage is not :running | :trying | :showing }
 
 // Only the player's own command, or two seconds of stillness, takes the pads away.
 claim never uses pads.put_away except [controls.run, pads.give_way]
@@ -76,7 +77,7 @@ view Page() {
   <div
     id="game"
     class="game dark"
-    class.playing={game.stage is not :menu | :delay | :rehearsal_delay}
+    class.playing={not screen.stage.is_setup()}
     role="application"
     aria-label="Catch the Coconut Cart"
     aria-describedby="caption"
@@ -89,12 +90,12 @@ view Page() {
       <p id="caption" class="caption" role="status">{guide.caption}</p>
     </div>
     <div class="deck">
-      match pads.left_over else game.stage {
+      match pads.left_over else screen.stage {
         :menu => <Menu/>
         :running => <Running/>
         :paused => <Paused/>
         :finished => <Results/>
-        :delay | :rehearsal_delay => <Delay/>
+        :delay(_) => <Delay/>
         :rehearsing => <BetweenTries/>
         :trying | :showing => <Trying/>
       }
@@ -107,7 +108,7 @@ view Page() {
 view Options() {
   // The new screen's options wait with its other buttons, since another row would move the pads.
   live offered: List<Command> = if pads.left_over is none {
-    commands.offered(game.stage)
+    commands.offered(screen.stage)
   } else {
     [:mute]
   }
@@ -130,7 +131,7 @@ view Options() {
           class="ghost small mute"
           aria-pressed={settings.is_muted}
         />
-        :menu | :come_back if game.stage is :delay | :rehearsal_delay => <CommandButton
+        :menu | :come_back if screen.stage is :delay(_) => <CommandButton
           command={command}
           class="ghost small"
         />
@@ -142,7 +143,7 @@ view Options() {
 }
 
 view Stage() {
-  live is_rehearsal = game.stage is :rehearsing | :trying | :showing
+  live is_rehearsal = screen.stage.is_rehearsal()
   live shot = if @is_rehearsal { rehearsing.shot } else { game.shot }
 
   <div class="stage {@shot.district.name}" class.unlit={settings.is_dark}>
@@ -154,11 +155,11 @@ view Stage() {
         shot={@shot}
       />
     }
-    match game.stage {
+    match screen.stage {
       :menu => <Title/>
       :running | :paused => <Figures chase={game.chase} time={game.shot.time}/>
       :finished => <Outcome/>
-      :delay | :rehearsal_delay => <DelayTitle/>
+      :delay(_) => <DelayTitle/>
       :rehearsing | :trying | :showing => <Rehearsed
         rehearsal={rehearsing.current}
         time={@shot.time}

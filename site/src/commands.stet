@@ -1,6 +1,6 @@
 // All that the player can ask for, and the screens that offer it.
 import widgets/shortcuts
-import ./game
+import ./stage { Stage }
 
 pub table Command | label: Str           | keys: Str {
   start           | "Run after it"       | "space"
@@ -26,16 +26,16 @@ pub table Command | label: Str           | keys: Str {
   mute            | "Mute"               | "m"
 }
 
-pub fn offered(stage: game.Stage) -> List<Command> { own_commands(stage) + [Command.mute] }
+pub fn offered(stage: Stage) -> List<Command> { own_commands(stage) + [Command.mute] }
 
-table own_commands(stage: game.Stage) -> List<Command> {
+table own_commands(stage: Stage) -> List<Command> {
   :menu               => [:start, :rehearse, :next_pace, :new_route, :help, :delay, :voice, :lights_out]
-  :delay              => [:measure, :menu]
+  :delay(:menu)       => [:measure, :menu]
   :running            => [:pause]
   :paused             => [:resume, :rehearse, :menu, :voice, :lights_out]
   :finished           => [:again, :rehearse, :menu, :voice, :lights_out]
   :rehearsing         => [:try_phrase, :show_phrase, :next_phrase, :previous_phrase, :next_gap, :delay, :menu, :voice, :lights_out]
-  :rehearsal_delay    => [:measure, :come_back]
+  :delay(:rehearsal)  => [:measure, :come_back]
   :trying or :showing => [:stop]
 }
 

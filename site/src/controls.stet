@@ -8,6 +8,7 @@ import ./pads
 import ./rehearsing
 import ./rules/pace { Pace }
 import ./rules/route { Foot }
+import ./screen
 import ./settings
 import ./words
 
@@ -17,11 +18,11 @@ var has_been_welcomed = false
 
 pub fn run(command: Command) {
   @has_been_welcomed = true
-  stage_before = game.stage
+  stage_before = screen.stage
   guide.answer_press(command, () => carry_out(command))
 
   // A screen that the player has asked for doesn't wait for their thumbs.
-  if game.stage != stage_before { pads.put_away() }
+  if screen.stage != stage_before { pads.put_away() }
 }
 
 fn carry_out(command: Command) {
@@ -110,7 +111,7 @@ pub fn press(event: KeyEvent) {
   is_plain = not (event.in_text_field or event.ctrl or event.alt or event.meta)
 
   // Some layouts have a command's letter in a foot's place. Only M is one while the cart runs.
-  if @listener.press(in_latin(event), offered(game.stage).map(shortcut)) is some(command) {
+  if @listener.press(in_latin(event), offered(screen.stage).map(shortcut)) is some(command) {
     if not event.repeat { run(command) }
   } else if is_plain and foot_for(event.code, event.key.lower_ascii()) is some(foot) {
     event.prevent_default()

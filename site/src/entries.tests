@@ -3,8 +3,8 @@ import test_tabs { BrowserTab, css, role }
 import ./audio/speaker { Speaker }
 import ./commands
 import ./ears { FakeSpeaker, open_at_haraka, said_since }
-import ./game { Stage }
 import ./rules/route
+import ./stage { Stage }
 import ./thumbs
 
 with test_tabs, Speaker = FakeSpeaker()
@@ -200,8 +200,8 @@ test "a pace's words follow a refusal, and a sound check waits for a second pres
 // Each screen that has a field, with the keys that lead to it and a number that it refuses.
 table Form     | keys: Str | field: Str           | bad: Str | stage: Stage {
   first_screen | "p p p"   | "Route"              | "10000"  | :menu
-  delay        | "d"       | "Extra milliseconds" | "600"    | :delay
-  rehearsal    | "r d"     | "Extra milliseconds" | "soon"   | :rehearsal_delay
+  delay        | "d"       | "Extra milliseconds" | "600"    | :delay(:menu)
+  rehearsal    | "r d"     | "Extra milliseconds" | "soon"   | :delay(:rehearsal)
 }
 
 fn Form.buttons(self) -> List<Text> {

@@ -13,29 +13,12 @@ import ./rules/round { Footfall }
 import ./rules/route { Foot, Hit }
 import ./rules/watch { Sound }
 import ./scene/camera { Camera }
+import ./screen
 import ./settings
 import ./watching
 import ./words
 
-// `rehearsing` is between tries, and `rehearsal_delay` is the delay's screen when it's opened
-// there.
-pub type Stage =
-  | menu
-  | running
-  | paused
-  | finished
-  | delay
-  | rehearsing
-  | trying
-  | showing
-  | rehearsal_delay
-
-// `number` counts the steps, so that two alike can be told apart.
-pub data Step { number: Int, foot: Foot, footfall: Footfall }
-
-pub var stage = Stage.menu
 pub var chase = new_chase(0)
-pub var last_step: Step? = none
 
 // The score that the chase had to beat, as it was when the chase ended.
 pub var best_before = 0
@@ -71,28 +54,19 @@ pub fn start() {
   clocks = quiet_speaker() else return
   @chase = new_chase(clocks.earliest())
   @shot = Camera { time: heard_now(clocks) }
-  enter(:running)
+  screen.enter(:running)
   sound_cue()
   guide.announce(words.for_cue(@chase))
-}
-
-// The focus goes back to the game itself, since the button that had it is about to go.
-pub fn enter(next: Stage) {
-  if @stage is :running | :trying | :showing { pads.keep(@stage) }
-  @stage = next
-  @last_step = none
-  measuring.stop()
-  Window.focus("game")
 }
 
 // During the ending there's nothing to come back to, so this skips to the results.
 pub fn pause(news: Str = "Paused.") {
   // The chase doesn't go on in silence.
-  claim enter(:paused) called or enter(:finished) called
+  claim screen.enter(:paused) called or screen.enter(:finished) called
 
   Speaker.hush()
   if @chase.is_over() { return finish() }
-  enter(:paused)
+  screen.enter(:paused)
   guide.announce("{news} Space takes this phrase again, and Escape gives up.")
 }
 
@@ -105,7 +79,7 @@ pub fn resume() {
   clocks = quiet_speaker() else return
   @chase.replay(clocks.earliest())
   @shot.time = heard_now(clocks)
-  enter(:running)
+  screen.enter(:running)
   Speaker.play(music.from_cue(@chase))
   guide.announce("{@chase.lead.gap.words} behind. Listen.")
 }
@@ -116,16 +90,16 @@ pub fn leave_chase() {
 }
 
 pub fn show_menu() {
-  claim enter(:menu) called
+  claim screen.enter(:menu) called
 
   Speaker.hush()
   leave_chase()
-  enter(:menu)
+  screen.enter(:menu)
   guide.announce("Back at the Tusks. Press Space to run.")
 }
 
 pub fn show_delay() {
-  enter(if @stage == :rehearsing { :rehearsal_delay } else { :delay })
+  screen.enter(:delay(if screen.stage.is_rehearsal() { :rehearsal } else { :menu }))
   guide.announce("Press Space, then tap F once with each of the twelve knocks. Escape goes back.")
 }
 
@@ -148,7 +122,7 @@ fn keep_score() {
 
 fn finish() {
   @shot.follow(@chase, finale.ends(@chase))
-  enter(:finished)
+  screen.enter(:finished)
   tally = words.tally(@chase, @best_before)
   guide.announce_results("{tally} Space runs again, R rehearses, and Escape goes back.")
 }
@@ -160,21 +134,21 @@ pub fn step(foot: Foot, stamp: F64) {
     stepped == foot and Clocks.heard_at(_, stamp.round().to_int_clamped(), _) returned heard
   }
 
-  if @stage == :showing { return }
+  if screen.stage == :showing { return }
   Speaker.wake()
   clocks = Speaker.clocks() else return
   pressed = stamp.round().to_int_clamped()
-  footfall = match @stage {
+  footfall = match screen.stage {
     :running => run_on(foot, clocks.heard_at(pressed, settings.extra_delay))
     :trying => rehearsing.step(foot, clocks.heard_at(pressed, settings.extra_delay))
-    :delay | :rehearsal_delay => {
+    :delay(_) => {
       measuring.tap(clocks, pressed)
       Footfall.free
     }
     else => try_out(foot)
   }
 
-  @last_step = Step { number: (@last_step?.number else 0) + 1, foot, footfall }
+  pads.show_flash(foot, footfall)
 }
 
 fn run_on(foot: Foot, heard: Int) -> Footfall {
@@ -211,7 +185,7 @@ pub fn advance(sound: Sound, heard: Int, earliest: Int) -> Bool {
 }
 
 task follow_music {
-  run while @stage == :running
+  run while screen.stage == :running
 
   loop {
     // This goes by when the frame began, since any taps after that have yet to be handled.
@@ -233,7 +207,7 @@ task follow_music {
 
 // Keys go to another window once this one loses the focus, so the cart has to wait.
 task pause_when_away {
-  run while @stage == :running
+  run while screen.stage == :running
 
   await Window.wait_for(["blur", "visibilitychange"])
   pause()

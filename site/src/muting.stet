@@ -4,13 +4,14 @@ import ./game
 import ./guide
 import ./measuring
 import ./rehearsing
+import ./screen
 import ./settings
 import ./words
 
 var is_silenced = false
 
-live is_judging = (game.stage == :running and not game.chase.is_over())
-  or game.stage == :trying
+live is_judging = (screen.stage == :running and not game.chase.is_over())
+  or screen.stage == :trying
   or measuring.check is not none
 
 tested claim not (settings.is_muted and @is_judging)
@@ -38,13 +39,13 @@ fn follow_setting() {
 
 // Nobody can be judged by what they can't hear, so this does what a cut in the sound would.
 fn interrupt() {
-  claim if old (game.stage == :running and not game.chase.is_over()) { game.pause called }
-  claim if old (game.stage == :trying) { rehearsing.stop called }
+  claim if old (screen.stage == :running and not game.chase.is_over()) { game.pause called }
+  claim if old (screen.stage == :trying) { rehearsing.stop called }
 
-  match game.stage {
+  match screen.stage {
     :running if not game.chase.is_over() => game.pause()
     :trying => rehearsing.stop()
-    :delay | :rehearsal_delay if measuring.check is not none => measuring.abandon()
+    :delay(_) if measuring.check is not none => measuring.abandon()
     // The ending and a showing ask nothing of the player, and go on in silence.
     :running | :showing => {}
     else => drop_last_notes()

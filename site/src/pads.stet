@@ -1,5 +1,8 @@
-// A player can't see every stop coming, so the pads stay under their thumbs until those are still.
-import ./game { Stage }
+// The two pads. A player can't see every stop coming, so they stay under the thumbs until those are
+// still.
+import ./rules/round { Footfall }
+import ./rules/route { Foot }
+import ./stage { Stage }
 
 const still_time = 2s
 
@@ -9,6 +12,17 @@ pub var left_over: Stage? = none
 // The fingers that are on a pad, and how many have come and gone.
 var fingers = Set<Int>()
 var lifts = 0
+
+// The latest step, which its pad shows. `number` counts them, so that two alike can be told apart.
+pub data Flash { number: Int, foot: Foot, footfall: Footfall }
+
+pub var flash: Flash? = none
+
+pub fn show_flash(foot: Foot, footfall: Footfall) {
+  @flash = Flash { number: (@flash?.number else 0) + 1, foot, footfall }
+}
+
+pub fn clear_flash() { @flash = none }
 
 pub fn keep(stage: Stage) { @left_over = stage }
 

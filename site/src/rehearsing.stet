@@ -11,7 +11,9 @@ import ./rules/round { Footfall }
 import ./rules/route { Foot }
 import ./rules/watch { Sound }
 import ./scene/camera { Camera }
+import ./screen
 import ./settings
+import ./stage { Stage }
 import ./watching
 import ./words
 
@@ -21,9 +23,9 @@ pub var shot = Camera {}
 fn from_the_top() -> Rehearsal { Rehearsal(route.compose(settings.seed, settings.pace)) }
 
 pub fn open() {
-  take_up(if game.stage == :menu { from_the_top() } else { Rehearsal.after(game.chase) })
+  take_up(if screen.stage == :menu { from_the_top() } else { Rehearsal.after(game.chase) })
   game.leave_chase()
-  game.enter(:rehearsing)
+  screen.enter(:rehearsing)
   guide.announce("{words.for_rehearsal(@current)} {words.rehearsal_keys}")
 }
 
@@ -39,10 +41,10 @@ pub fn change(take chosen: Rehearsal) {
 
 // Comes back from the delay's screen, where a sound check may be under way.
 pub fn come_back() {
-  claim game.enter(:rehearsing) called
+  claim screen.enter(:rehearsing) called
 
   Speaker.hush()
-  game.enter(:rehearsing)
+  screen.enter(:rehearsing)
   guide.announce("{words.for_rehearsal(@current)} Space tries it.")
 }
 
@@ -57,7 +59,7 @@ pub fn show_phrase() {
 }
 
 // Returns whether there's any sound to be had.
-pub fn begin(stage: game.Stage) -> Bool {
+pub fn begin(stage: Stage) -> Bool {
   // No try is lined up without its music.
   claim after Chase.replay(_, _) returned _ { music.from_cue called }
   claim after music.from_cue(_) returned notes { Speaker.play(notes) called }
@@ -65,7 +67,7 @@ pub fn begin(stage: game.Stage) -> Bool {
   clocks = game.quiet_speaker() else return false
   @current.begin(clocks.earliest())
   @shot = Camera.before(@current.chase.round, game.heard_now(clocks))
-  game.enter(stage)
+  screen.enter(stage)
   Speaker.play(music.from_cue(@current.chase))
   true
 }
@@ -78,10 +80,10 @@ pub fn step(foot: Foot, heard: Int) -> Footfall {
 
 pub fn stop(news: Str = "Stopped.") {
   // A try doesn't go on in silence.
-  claim game.enter(:rehearsing) called
+  claim screen.enter(:rehearsing) called
 
   Speaker.hush()
-  game.enter(:rehearsing)
+  screen.enter(:rehearsing)
   guide.announce("{news} Space tries again.")
 }
 
@@ -100,13 +102,13 @@ fn conclude(sound: Sound, heard: Int, earliest: Int) -> Bool {
   claim before Rehearsal.judge(_) { sound == :playing }
 
   if sound != :playing or heard < @current.chase.round.ends() { return false }
-  if game.stage == :trying { give_verdict(earliest) } else { guide.announce("Space tries it.") }
-  game.enter(:rehearsing)
+  if screen.stage == :trying { give_verdict(earliest) } else { guide.announce("Space tries it.") }
+  screen.enter(:rehearsing)
   true
 }
 
 task follow_music {
-  run while game.stage is :trying | :showing
+  run while screen.stage is :trying | :showing
 
   loop {
     // This goes by when the frame began, since any taps after that have yet to be handled.
@@ -122,7 +124,7 @@ task follow_music {
 }
 
 task stop_when_away {
-  run while game.stage is :trying | :showing
+  run while screen.stage is :trying | :showing
 
   await Window.wait_for(["blur", "visibilitychange"])
   stop()

@@ -1,14 +1,14 @@
 // What's on show during a rehearsal.
-import ../game
 import ../rules/rehearsal { Rehearsal }
 import ../scene/chart { Chart }
+import ../screen
 import ../settings
 import ./button { CommandButton }
 import ./running { Pad }
 
 pub view Rehearsed(rehearsal: Rehearsal, time: Int) {
   live round = rehearsal.chase.round
-  live is_echoing = game.stage == :trying and @round.is_runners_turn(time)
+  live is_echoing = screen.stage == :trying and @round.is_runners_turn(time)
 
   <div class="figures charted">
     <div><small>"The cart's lead"</small><strong id="lead">{@round.gap.words}</strong></div>

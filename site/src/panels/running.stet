@@ -61,8 +61,8 @@ pub view Pad(foot: Foot, letter: Str, label: Str) {
   >
     <strong>{letter}</strong>
     <span>{label}</span>
-    if game.last_step is some(step) and step.foot == foot {
-      <span class="flash" key={step.number}>{remark(step.footfall)}</span>
+    if pads.flash is some(flash) and flash.foot == foot {
+      <span class="flash" key={flash.number}>{remark(flash.footfall)}</span>
     }
   </button>
 }
