@@ -42,12 +42,12 @@ claim before Speaker.say(_) { not settings.is_muted }
 claim before game.start() { not settings.is_muted }
 claim before game.resume() { not settings.is_muted }
 claim before rehearsing.try_phrase() { not settings.is_muted }
-claim before game.measure_delay() { not settings.is_muted }
+claim before measuring.start() { not settings.is_muted }
 
 // No press that leaves a refused number starts a chase, a rehearsal or a sound check.
 claim before game.start() { entries.settle() returned none | some(:taken(_)) }
 claim before rehearsing.open() { entries.settle() returned none | some(:taken(_)) }
-claim before game.measure_delay() { entries.settle() returned none | some(:taken(_)) }
+claim before measuring.start() { entries.settle() returned none | some(:taken(_)) }
 
 // Only the task that follows a chase can set a best score.
 claim never uses settings.record_score except [game.follow_music]
@@ -57,8 +57,8 @@ claim never uses Speaker.hush except [
   game.start,
   game.pause,
   game.resume,
-  game.show_menu,
-  game.measure_delay,
+  controls.open_menu,
+  measuring.start,
   measuring.abandon,
   muting.drop_last_notes,
   rehearsing.begin,

@@ -1,8 +1,11 @@
 // Everything has a key and answers aloud, so that the whole game can be played without looking.
 import widgets/shortcuts
+import ./audio/speaker { Speaker }
 import ./commands { Command, offered, shortcut }
+import ./feet
 import ./game
 import ./guide
+import ./measuring
 import ./muting
 import ./pads
 import ./rehearsing
@@ -33,10 +36,10 @@ fn carry_out(command: Command) {
     :start | :again => game.start()
     :pause => game.pause()
     :resume => game.resume()
-    :menu => game.show_menu()
+    :menu => open_menu()
     :help => open_help()
-    :delay => game.show_delay()
-    :measure => game.measure_delay()
+    :delay => open_delay()
+    :measure => measuring.start()
     :rehearse => rehearsing.open()
     :try_phrase => rehearsing.try_phrase()
     :show_phrase => rehearsing.show_phrase()
@@ -60,6 +63,20 @@ fn carry_out(command: Command) {
     }
     :mute => muting.toggle()
   }
+}
+
+fn open_menu() {
+  claim screen.enter(:menu) called
+
+  Speaker.hush()
+  game.leave_chase()
+  screen.enter(:menu)
+  guide.announce("Back at the Tusks. Press Space to run.")
+}
+
+fn open_delay() {
+  screen.enter(:delay(if screen.stage.is_rehearsal() { :rehearsal } else { :menu }))
+  guide.announce("Press Space, then tap F once with each of the twelve knocks. Escape goes back.")
 }
 
 fn open_help() {
@@ -115,7 +132,7 @@ pub fn press(event: KeyEvent) {
     if not event.repeat { run(command) }
   } else if is_plain and foot_for(event.code, event.key.lower_ascii()) is some(foot) {
     event.prevent_default()
-    if not event.repeat { game.step(foot, event.time_stamp) }
+    if not event.repeat { feet.step(foot, event.time_stamp) }
   }
 
   // A page may not speak until it has been touched, so the first stray key gets the introduction.

@@ -1,5 +1,4 @@
 import test_tabs { css, role }
-import ./audio/speaker { Speaker }
 import ./ears { FakeSpeaker, cart_strikes, last_played, last_said, open_game }
 
 with test_tabs, Speaker = FakeSpeaker()

@@ -1,21 +1,16 @@
 // The chase that's under way, and the steps that tie its rules to the speaker.
 import ./audio/finale
 import ./audio/music
-import ./audio/note { Note }
 import ./audio/speaker { Speaker }
 import ./guide
-import ./measuring
-import ./pads
-import ./rehearsing
+import ./listening
 import ./rules/chase { Chase }
-import ./rules/hearing { Clocks }
 import ./rules/round { Footfall }
-import ./rules/route { Foot, Hit }
+import ./rules/route { Foot }
 import ./rules/watch { Sound }
 import ./scene/camera { Camera }
 import ./screen
 import ./settings
-import ./watching
 import ./words
 
 pub var chase = new_chase(0)
@@ -32,28 +27,13 @@ fn new_chase(earliest: Int) -> Chase {
   Chase(route.compose(settings.seed, settings.pace), earliest)
 }
 
-pub fn heard_now(clocks: Clocks) -> Int { clocks.heard_at(clocks.page_time, settings.extra_delay) }
-
-// Gets the speaker ready for something new, or says that there's no sound to be had.
-pub fn quiet_speaker() -> Clocks? {
-  Speaker.wake()
-  Speaker.hush()
-  clocks = Speaker.clocks() else {
-    guide.announce("This browser can't make sound, and the game needs it.")
-    return none
-  }
-
-  watching.start(clocks)
-  clocks
-}
-
 pub fn start() {
   claim Speaker.clocks called
   claim after Speaker.clocks() returned some(_) { sound_cue called }
 
-  clocks = quiet_speaker() else return
+  clocks = listening.ready_speaker() else return
   @chase = new_chase(clocks.earliest())
-  @shot = Camera { time: heard_now(clocks) }
+  @shot = Camera { time: listening.heard_now(clocks) }
   screen.enter(:running)
   sound_cue()
   guide.announce(words.for_cue(@chase))
@@ -76,9 +56,9 @@ pub fn resume() {
   claim after Chase.replay(_, _) returned _ { music.from_cue called }
   claim after music.from_cue(_) returned notes { Speaker.play(notes) called }
 
-  clocks = quiet_speaker() else return
+  clocks = listening.ready_speaker() else return
   @chase.replay(clocks.earliest())
-  @shot.time = heard_now(clocks)
+  @shot.time = listening.heard_now(clocks)
   screen.enter(:running)
   Speaker.play(music.from_cue(@chase))
   guide.announce("{@chase.lead.gap.words} behind. Listen.")
@@ -87,24 +67,6 @@ pub fn resume() {
 pub fn leave_chase() {
   @chase = new_chase(0)
   @shot = Camera {}
-}
-
-pub fn show_menu() {
-  claim screen.enter(:menu) called
-
-  Speaker.hush()
-  leave_chase()
-  screen.enter(:menu)
-  guide.announce("Back at the Tusks. Press Space to run.")
-}
-
-pub fn show_delay() {
-  screen.enter(:delay(if screen.stage.is_rehearsal() { :rehearsal } else { :menu }))
-  guide.announce("Press Space, then tap F once with each of the twelve knocks. Escape goes back.")
-}
-
-pub fn measure_delay() {
-  if quiet_speaker() is some(clocks) { measuring.start(clocks) }
 }
 
 fn sound_cue() {
@@ -127,49 +89,7 @@ fn finish() {
   guide.announce_results("{tally} Space runs again, R rehearses, and Escape goes back.")
 }
 
-// `stamp` is when the key went down, which on a busy page is earlier than now.
-pub fn step(foot: Foot, stamp: F64) {
-  // The chase gets this foot, at the key's own time.
-  claim before Chase.tap(_, stepped, heard) {
-    stepped == foot and Clocks.heard_at(_, stamp.round().to_int_clamped(), _) returned heard
-  }
-
-  if screen.stage == :showing { return }
-  Speaker.wake()
-  clocks = Speaker.clocks() else return
-  pressed = stamp.round().to_int_clamped()
-  footfall = match screen.stage {
-    :running => run_on(foot, clocks.heard_at(pressed, settings.extra_delay))
-    :trying => rehearsing.step(foot, clocks.heard_at(pressed, settings.extra_delay))
-    :delay(_) => {
-      measuring.tap(clocks, pressed)
-      Footfall.free
-    }
-    else => try_out(foot)
-  }
-
-  pads.show_flash(foot, footfall)
-}
-
-fn run_on(foot: Foot, heard: Int) -> Footfall {
-  footfall = @chase.tap(foot, heard)
-  sound_step(note.footstep(foot, footfall))
-  footfall
-}
-
-// Outside a chase, each key plays the sort of note that it answers.
-fn try_out(foot: Foot) -> Footfall {
-  hit = Hit { tick: 0, foot, surface: :coconuts, pitch: if foot == :left { 55 } else { 69 } }
-  sound_step([note.cart_strike(hit, 0, 80)])
-  :free
-}
-
-// A muted step isn't sent at all, or it could still be ringing when the sound came back.
-fn sound_step(notes: [Note]) {
-  claim before Speaker.play(_) { not settings.is_muted }
-
-  if not settings.is_muted { Speaker.play(notes) }
-}
+pub fn tap(foot: Foot, heard: Int) -> Footfall { @chase.tap(foot, heard) }
 
 // Returns whether the phrase has been judged.
 pub fn advance(sound: Sound, heard: Int, earliest: Int) -> Bool {
@@ -191,7 +111,7 @@ task follow_music {
     // This goes by when the frame began, since any taps after that have yet to be handled.
     began = await Window.next_frame()
     clocks = Speaker.clocks() else continue
-    sound = watching.look(clocks)
+    sound = listening.look(clocks)
     if sound == :cut { return pause(news: "The sound stopped.") }
 
     heard = clocks.heard_at(began.round().to_int_clamped(), settings.extra_delay)

@@ -2,14 +2,15 @@
 import ./audio/note { Note }
 import ./audio/speaker { Speaker }
 import ./guide
+import ./listening
 import ./rules/hearing { Clocks }
 import ./rules/sound_check { SoundCheck }
 import ./settings
-import ./watching
 
 pub var check: SoundCheck? = none
 
-pub fn start(clocks: Clocks) {
+pub fn start() {
+  clocks = listening.ready_speaker() else return
   started = SoundCheck(clocks.earliest())
   Speaker.play(List.filled_by(sound_check.knocks, i => {
     Note { at: started.knock_time(i), voice: :coconuts, pitch: 67, volume: 90 }
@@ -33,7 +34,7 @@ task await_last_knock {
   loop {
     began = await Window.next_frame()
     clocks = Speaker.clocks() else continue
-    sound = watching.look(clocks)
+    sound = listening.look(clocks)
     if sound == :cut { return abandon() }
 
     heard = clocks.heard_at(began.round().to_int_clamped(), 0)

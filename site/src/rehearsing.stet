@@ -1,10 +1,10 @@
 // The rehearsal that's under way, and the steps that tie its rules to the speaker.
 import ./audio/cues
 import ./audio/music
-import ./audio/note
 import ./audio/speaker { Speaker }
 import ./game
 import ./guide
+import ./listening
 import ./rules/chase { Chase }
 import ./rules/rehearsal { Rehearsal }
 import ./rules/round { Footfall }
@@ -14,7 +14,6 @@ import ./scene/camera { Camera }
 import ./screen
 import ./settings
 import ./stage { Stage }
-import ./watching
 import ./words
 
 pub var current = from_the_top()
@@ -64,19 +63,15 @@ pub fn begin(stage: Stage) -> Bool {
   claim after Chase.replay(_, _) returned _ { music.from_cue called }
   claim after music.from_cue(_) returned notes { Speaker.play(notes) called }
 
-  clocks = game.quiet_speaker() else return false
+  clocks = listening.ready_speaker() else return false
   @current.begin(clocks.earliest())
-  @shot = Camera.before(@current.chase.round, game.heard_now(clocks))
+  @shot = Camera.before(@current.chase.round, listening.heard_now(clocks))
   screen.enter(stage)
   Speaker.play(music.from_cue(@current.chase))
   true
 }
 
-pub fn step(foot: Foot, heard: Int) -> Footfall {
-  footfall = @current.tap(foot, heard)
-  Speaker.play(note.footstep(foot, footfall))
-  footfall
-}
+pub fn tap(foot: Foot, heard: Int) -> Footfall { @current.tap(foot, heard) }
 
 pub fn stop(news: Str = "Stopped.") {
   // A try doesn't go on in silence.
@@ -114,7 +109,7 @@ task follow_music {
     // This goes by when the frame began, since any taps after that have yet to be handled.
     began = await Window.next_frame()
     clocks = Speaker.clocks() else continue
-    sound = watching.look(clocks)
+    sound = listening.look(clocks)
     if sound == :cut { return stop(news: "The sound stopped.") }
 
     heard = clocks.heard_at(began.round().to_int_clamped(), settings.extra_delay)

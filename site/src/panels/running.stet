@@ -1,4 +1,5 @@
 // What's on show during a chase: the figures, the two feet and the story so far.
+import ../feet
 import ../game
 import ../pads
 import ../rules/chase { Chase }
@@ -54,7 +55,7 @@ pub view Pad(foot: Foot, letter: Str, label: Str) {
     tabindex="-1"
     on.pointerdown={
       pads.touch(event.id)
-      game.step(foot, event.time_stamp)
+      feet.step(foot, event.time_stamp)
     }
     on.pointerup={pads.lift(event.id)}
     on.pointerleave={pads.lift(event.id)}
