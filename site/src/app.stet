@@ -1,9 +1,9 @@
 import ./audio/speaker { Speaker }
 import ./audio/web_speaker { WebSpeaker }
+import ./chasing
 import ./commands { Command }
 import ./controls
 import ./entries
-import ./game
 import ./guide
 import ./measuring
 import ./muting
@@ -34,29 +34,29 @@ claim before Chase.advance(_, heard, earliest) {
 claim before Chase.replay(_, earliest) { Clocks.earliest returned earliest }
 
 // These are the callers that go on to play the new round's music.
-claim never uses Chase.advance except [game.advance]
-claim never uses Chase.replay except [game.resume, rehearsing.begin]
+claim never uses Chase.advance except [chasing.advance]
+claim never uses Chase.replay except [chasing.resume, rehearsing.begin]
 
 // Nothing is said while the game is muted, and nothing that judges the player starts.
 claim before Speaker.say(_) { not settings.is_muted }
-claim before game.start() { not settings.is_muted }
-claim before game.resume() { not settings.is_muted }
+claim before chasing.start() { not settings.is_muted }
+claim before chasing.resume() { not settings.is_muted }
 claim before rehearsing.try_phrase() { not settings.is_muted }
 claim before measuring.start() { not settings.is_muted }
 
 // No press that leaves a refused number starts a chase, a rehearsal or a sound check.
-claim before game.start() { entries.settle() returned none | some(:taken(_)) }
+claim before chasing.start() { entries.settle() returned none | some(:taken(_)) }
 claim before rehearsing.open() { entries.settle() returned none | some(:taken(_)) }
 claim before measuring.start() { entries.settle() returned none | some(:taken(_)) }
 
 // Only the task that follows a chase can set a best score.
-claim never uses settings.record_score except [game.follow_music]
+claim never uses settings.record_score except [chasing.follow_music]
 
 // A hush drops notes whose steps would still be owed, so it's kept for starting and stopping.
 claim never uses Speaker.hush except [
-  game.start,
-  game.pause,
-  game.resume,
+  chasing.start,
+  chasing.pause,
+  chasing.resume,
   controls.open_menu,
   measuring.start,
   measuring.abandon,
@@ -144,20 +144,20 @@ view Options() {
 
 view Stage() {
   live is_rehearsal = screen.stage.is_rehearsal()
-  live shot = if @is_rehearsal { rehearsing.shot } else { game.shot }
+  live shot = if @is_rehearsal { rehearsing.shot } else { chasing.shot }
 
   <div class="stage {@shot.district.name}" class.unlit={settings.is_dark}>
     if settings.is_dark {
       <p class="darkness">"Shut your eyes. Everything you need is in the sound."</p>
     } else {
       <Scene
-        chase={if @is_rehearsal { rehearsing.current.chase } else { game.chase }}
+        chase={if @is_rehearsal { rehearsing.current.chase } else { chasing.chase }}
         shot={@shot}
       />
     }
     match screen.stage {
       :menu => <Title/>
-      :running | :paused => <Figures chase={game.chase} time={game.shot.time}/>
+      :running | :paused => <Figures chase={chasing.chase} time={chasing.shot.time}/>
       :finished => <Outcome/>
       :delay(_) => <DelayTitle/>
       :rehearsing | :trying | :showing => <Rehearsed

@@ -1,9 +1,9 @@
 // Everything has a key and answers aloud, so that the whole game can be played without looking.
 import widgets/shortcuts
 import ./audio/speaker { Speaker }
+import ./chasing
 import ./commands { Command, offered, shortcut }
 import ./feet
-import ./game
 import ./guide
 import ./measuring
 import ./muting
@@ -33,9 +33,9 @@ fn carry_out(command: Command) {
     // Each of these would judge the player by knocks that they couldn't hear.
     :start | :again | :resume | :try_phrase | :measure if settings.is_muted =>
       guide.announce(words.needs_sound)
-    :start | :again => game.start()
-    :pause => game.pause()
-    :resume => game.resume()
+    :start | :again => chasing.start()
+    :pause => chasing.pause()
+    :resume => chasing.resume()
     :menu => open_menu()
     :help => open_help()
     :delay => open_delay()
@@ -69,7 +69,7 @@ fn open_menu() {
   claim screen.enter(:menu) called
 
   Speaker.hush()
-  game.leave_chase()
+  chasing.leave()
   screen.enter(:menu)
   guide.announce("Back at the Tusks. Press Space to run.")
 }

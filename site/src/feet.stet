@@ -1,7 +1,7 @@
 // Takes each step, from a key or a pad, to whatever the screen does with it.
 import ./audio/note { Note }
 import ./audio/speaker { Speaker }
-import ./game
+import ./chasing
 import ./measuring
 import ./pads
 import ./rehearsing
@@ -24,7 +24,7 @@ pub fn step(foot: Foot, stamp: F64) {
   clocks = Speaker.clocks() else return
   pressed = stamp.round().to_int_clamped()
   footfall = match screen.stage {
-    :running => land(foot, game.tap(foot, clocks.heard_at(pressed, settings.extra_delay)))
+    :running => land(foot, chasing.tap(foot, clocks.heard_at(pressed, settings.extra_delay)))
     :trying => land(foot, rehearsing.tap(foot, clocks.heard_at(pressed, settings.extra_delay)))
     :delay(_) => {
       measuring.tap(clocks, pressed)

@@ -1,6 +1,6 @@
 // Keeps the speaker, the play and the caption in step with whether the game is muted.
 import ./audio/speaker { Speaker }
-import ./game
+import ./chasing
 import ./guide
 import ./measuring
 import ./rehearsing
@@ -10,7 +10,7 @@ import ./words
 
 var is_silenced = false
 
-live is_judging = (screen.stage == :running and not game.chase.is_over())
+live is_judging = (screen.stage == :running and not chasing.chase.is_over())
   or screen.stage == :trying
   or measuring.check is not none
 
@@ -39,11 +39,11 @@ fn follow_setting() {
 
 // Nobody can be judged by what they can't hear, so this does what a cut in the sound would.
 fn interrupt() {
-  claim if old (screen.stage == :running and not game.chase.is_over()) { game.pause called }
+  claim if old (screen.stage == :running and not chasing.chase.is_over()) { chasing.pause called }
   claim if old (screen.stage == :trying) { rehearsing.stop called }
 
   match screen.stage {
-    :running if not game.chase.is_over() => game.pause()
+    :running if not chasing.chase.is_over() => chasing.pause()
     :trying => rehearsing.stop()
     :delay(_) if measuring.check is not none => measuring.abandon()
     // The ending and a showing ask nothing of the player, and go on in silence.

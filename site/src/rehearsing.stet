@@ -2,7 +2,7 @@
 import ./audio/cues
 import ./audio/music
 import ./audio/speaker { Speaker }
-import ./game
+import ./chasing
 import ./guide
 import ./listening
 import ./rules/chase { Chase }
@@ -22,8 +22,8 @@ pub var shot = Camera {}
 fn from_the_top() -> Rehearsal { Rehearsal(route.compose(settings.seed, settings.pace)) }
 
 pub fn open() {
-  take_up(if screen.stage == :menu { from_the_top() } else { Rehearsal.after(game.chase) })
-  game.leave_chase()
+  take_up(if screen.stage == :menu { from_the_top() } else { Rehearsal.after(chasing.chase) })
+  chasing.leave()
   screen.enter(:rehearsing)
   guide.announce("{words.for_rehearsal(@current)} {words.rehearsal_keys}")
 }

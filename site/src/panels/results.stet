@@ -1,19 +1,19 @@
 // The last screen.
-import ../game
+import ../chasing
 import ../words
 import ./button { CommandButton }
 import ./running { Progress }
 
 pub view Outcome() {
   <hgroup class="title outcome">
-    <h1>{words.headline(game.chase)}</h1>
-    <p>{words.proverb(game.chase)}</p>
+    <h1>{words.headline(chasing.chase)}</h1>
+    <p>{words.proverb(chasing.chase)}</p>
   </hgroup>
 }
 
 pub view Results() {
   <section class="resting" aria-label="How it went">
-    <Progress chase={game.chase}/>
+    <Progress chase={chasing.chase}/>
     <div class="choices">
       <CommandButton command={:again} class="primary"/>
       <CommandButton command={:rehearse}/>

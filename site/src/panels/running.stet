@@ -1,6 +1,6 @@
 // What's on show during a chase: the figures, the two feet and the story so far.
+import ../chasing
 import ../feet
-import ../game
 import ../pads
 import ../rules/chase { Chase }
 import ../rules/round { Footfall, Round }
@@ -32,14 +32,14 @@ pub view Figures(chase: Chase, time: Int) {
 pub view Running() {
   <section class="running" aria-label="The chase">
     <Pad foot={:left} letter="F" label="Left foot"/>
-    <Progress chase={game.chase}/>
+    <Progress chase={chasing.chase}/>
     <Pad foot={:right} letter="J" label="Right foot"/>
   </section>
 }
 
 pub view Paused() {
   <section class="resting" aria-label="Paused">
-    <Progress chase={game.chase}/>
+    <Progress chase={chasing.chase}/>
     <div class="choices">
       <CommandButton command={:resume} class="primary"/>
       <CommandButton command={:rehearse}/>

@@ -64,7 +64,7 @@ pub fn resume() {
   guide.announce("{@chase.lead.gap.words} behind. Listen.")
 }
 
-pub fn leave_chase() {
+pub fn leave() {
   @chase = new_chase(0)
   @shot = Camera {}
 }
