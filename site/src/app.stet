@@ -49,8 +49,9 @@ claim before chasing.start() { entries.settle() returned none | some(:taken(_)) 
 claim before rehearsing.open() { entries.settle() returned none | some(:taken(_)) }
 claim before measuring.start() { entries.settle() returned none | some(:taken(_)) }
 
-// Only the task that follows a chase can set a best score.
-claim never uses settings.record_score except [chasing.follow_music]
+// Only the code that follows a chase can set a best score, and only while a chase is on.
+claim never uses settings.record_score except [chasing.follow]
+claim before chasing.follow(_, _, _) { screen.stage == :running }
 
 // A hush drops notes whose steps would still be owed, so it's kept for starting and stopping.
 claim never uses Speaker.hush except [

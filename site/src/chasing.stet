@@ -40,13 +40,14 @@ pub fn start() {
 }
 
 // During the ending there's nothing to come back to, so this skips to the results.
-pub fn pause(news: Str = "Paused.") {
+pub fn pause(is_cut: Bool = false) {
   // The chase doesn't go on in silence.
   claim screen.enter(:paused) called or screen.enter(:finished) called
 
   Speaker.hush()
   if @chase.is_over() { return finish() }
   screen.enter(:paused)
+  news = if is_cut { "The sound stopped." } else { "Paused." }
   guide.announce("{news} Space takes this phrase again, and Escape gives up.")
 }
 
@@ -104,31 +105,13 @@ pub fn advance(sound: Sound, heard: Int, earliest: Int) -> Bool {
   is_judged
 }
 
-task follow_music {
-  run while screen.stage == :running
-
-  loop {
-    // This goes by when the frame began, since any taps after that have yet to be handled.
-    began = await Window.next_frame()
-    clocks = Speaker.clocks() else continue
-    sound = listening.look(clocks)
-    if sound == :cut { return pause(news: "The sound stopped.") }
-
-    heard = clocks.heard_at(began.round().to_int_clamped(), settings.extra_delay)
-    if advance(sound, heard, clocks.earliest()) {
-      guide.announce(words.for_cue(@chase))
-      if @chase.is_over() { keep_score() }
-    }
-
-    @shot.follow(@chase, heard)
-    if @chase.is_over() and heard >= finale.ends(@chase) { return finish() }
+// Keeps up with what the player has heard, once a frame.
+pub fn follow(sound: Sound, heard: Int, earliest: Int) {
+  if advance(sound, heard, earliest) {
+    guide.announce(words.for_cue(@chase))
+    if @chase.is_over() { keep_score() }
   }
-}
 
-// Keys go to another window once this one loses the focus, so the cart has to wait.
-task pause_when_away {
-  run while screen.stage == :running
-
-  await Window.wait_for(["blur", "visibilitychange"])
-  pause()
+  @shot.follow(@chase, heard)
+  if @chase.is_over() and heard >= finale.ends(@chase) { finish() }
 }

@@ -5,6 +5,7 @@ import ./guide
 import ./listening
 import ./rules/hearing { Clocks }
 import ./rules/sound_check { SoundCheck }
+import ./rules/watch { Sound }
 import ./settings
 
 pub var check: SoundCheck? = none
@@ -28,20 +29,11 @@ pub fn tap(clocks: Clocks, stamp: Int) {
   if edit @check is some(check) { check.tap(clocks.heard_at(stamp, 0)) }
 }
 
-task await_last_knock {
-  run while @check is not none
-
-  loop {
-    began = await Window.next_frame()
-    clocks = Speaker.clocks() else continue
-    sound = listening.look(clocks)
-    if sound == :cut { return abandon() }
-
-    heard = clocks.heard_at(began.round().to_int_clamped(), 0)
-    if sound == :playing and @check is some(check) and heard >= check.ends() {
-      guide.answer(() => conclude(check))
-      return stop()
-    }
+// Keeps up with what the player has heard, once a frame, until the last knock is over.
+pub fn follow(sound: Sound, heard: Int) {
+  if sound == :playing and @check is some(check) and heard >= check.ends() {
+    guide.answer(() => conclude(check))
+    stop()
   }
 }
 

@@ -1,4 +1,5 @@
 // Keeps the speaker, the play and the caption in step with whether the game is muted.
+import ./activity
 import ./audio/speaker { Speaker }
 import ./chasing
 import ./guide
@@ -10,11 +11,7 @@ import ./words
 
 var is_silenced = false
 
-live is_judging = (screen.stage == :running and not chasing.chase.is_over())
-  or screen.stage == :trying
-  or measuring.check is not none
-
-tested claim not (settings.is_muted and @is_judging)
+tested claim not (settings.is_muted and (activity.current?.is_judged else false))
 
 pub fn toggle() {
   settings.set_muted(not settings.is_muted)
@@ -38,18 +35,16 @@ fn follow_setting() {
 }
 
 // Nobody can be judged by what they can't hear, so this does what a cut in the sound would.
+// Anything else goes on in silence.
 fn interrupt() {
   claim if old (screen.stage == :running and not chasing.chase.is_over()) { chasing.pause called }
   claim if old (screen.stage == :trying) { rehearsing.stop called }
-
-  match screen.stage {
-    :running if not chasing.chase.is_over() => chasing.pause()
-    :trying => rehearsing.stop()
-    :delay(_) if measuring.check is not none => measuring.abandon()
-    // The ending and a showing ask nothing of the player, and go on in silence.
-    :running | :showing => {}
-    else => drop_last_notes()
+  claim if old (screen.stage is :delay(_) and measuring.check is not none) {
+    measuring.abandon called
   }
+
+  current = activity.current else return drop_last_notes()
+  if current.is_judged { activity.stop(current, is_cut: true) }
 }
 
 // A footstep or a verdict's signal could still be ringing when the sound came back.

@@ -73,12 +73,13 @@ pub fn begin(stage: Stage) -> Bool {
 
 pub fn tap(foot: Foot, heard: Int) -> Footfall { @current.tap(foot, heard) }
 
-pub fn stop(news: Str = "Stopped.") {
+pub fn stop(is_cut: Bool = false) {
   // A try doesn't go on in silence.
   claim screen.enter(:rehearsing) called
 
   Speaker.hush()
   screen.enter(:rehearsing)
+  news = if is_cut { "The sound stopped." } else { "Stopped." }
   guide.announce("{news} Space tries again.")
 }
 
@@ -90,37 +91,14 @@ fn give_verdict(earliest: Int) {
   guide.announce("{words.for_verdict(round.verdict())} {words.for_tip(tip, round.pace)}")
 }
 
-// Returns whether the runner's two bars are over. The coach listens for longer than a chase does,
-// so the verdict can't come as soon as a chase's.
-fn conclude(sound: Sound, heard: Int, earliest: Int) -> Bool {
+// Keeps up with what the player has heard, once a frame, until the runner's two bars are over. The
+// coach listens for longer than a chase does, so the verdict can't come as soon as a chase's.
+pub fn follow(sound: Sound, heard: Int, earliest: Int) {
   // No try is judged while the player may be hearing silence.
   claim before Rehearsal.judge(_) { sound == :playing }
 
-  if sound != :playing or heard < @current.chase.round.ends() { return false }
+  @shot.follow(@current.chase, heard)
+  if sound != :playing or heard < @current.chase.round.ends() { return }
   if screen.stage == :trying { give_verdict(earliest) } else { guide.announce("Space tries it.") }
   screen.enter(:rehearsing)
-  true
-}
-
-task follow_music {
-  run while screen.stage is :trying | :showing
-
-  loop {
-    // This goes by when the frame began, since any taps after that have yet to be handled.
-    began = await Window.next_frame()
-    clocks = Speaker.clocks() else continue
-    sound = listening.look(clocks)
-    if sound == :cut { return stop(news: "The sound stopped.") }
-
-    heard = clocks.heard_at(began.round().to_int_clamped(), settings.extra_delay)
-    @shot.follow(@current.chase, heard)
-    if conclude(sound, heard, clocks.earliest()) { return }
-  }
-}
-
-task stop_when_away {
-  run while screen.stage is :trying | :showing
-
-  await Window.wait_for(["blur", "visibilitychange"])
-  stop()
 }
