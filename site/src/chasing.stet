@@ -16,7 +16,7 @@ import ./words
 pub var chase = new_chase(0)
 
 // The score that the chase had to beat, as it was when the chase ended.
-pub var best_before = 0
+var best_before = 0
 
 // The picture follows the music that's being heard, and not what's being sent.
 pub var shot = Camera {}
@@ -47,8 +47,7 @@ pub fn pause(is_cut: Bool = false) {
   Speaker.hush()
   if @chase.is_over() { return finish() }
   screen.enter(:paused)
-  news = if is_cut { "The sound stopped." } else { "Paused." }
-  guide.announce("{news} Space takes this phrase again, and Escape gives up.")
+  guide.announce(words.paused(is_cut))
 }
 
 pub fn resume() {
@@ -62,7 +61,7 @@ pub fn resume() {
   @shot.time = listening.heard_now(clocks)
   screen.enter(:running)
   Speaker.play(music.from_cue(@chase))
-  guide.announce("{@chase.lead.gap.words} behind. Listen.")
+  guide.announce(words.resumed(@chase))
 }
 
 pub fn leave() {
@@ -86,8 +85,7 @@ fn keep_score() {
 fn finish() {
   @shot.follow(@chase, finale.ends(@chase))
   screen.enter(:finished)
-  tally = words.tally(@chase, @best_before)
-  guide.announce_results("{tally} Space runs again, R rehearses, and Escape goes back.")
+  guide.announce_results(words.results(@chase, @best_before))
 }
 
 pub fn tap(foot: Foot, heard: Int) -> Footfall { @chase.tap(foot, heard) }

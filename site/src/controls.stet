@@ -51,15 +51,15 @@ fn carry_out(command: Command) {
     :next_pace => set_pace(Pace.all[(Int(settings.pace) + 1) % Pace.all.size])
     :new_route => {
       settings.choose_route((settings.seed + Random.below(9998)) % 9999 + 1)
-      guide.announce("Route {settings.seed}.")
+      guide.announce(words.for_route(settings.seed))
     }
     :voice => {
       settings.toggle_voice()
-      guide.announce(if settings.has_voice { "Spoken guide on." } else { "Spoken guide off." })
+      guide.announce(words.for_voice(settings.has_voice))
     }
     :lights_out => {
       settings.toggle_dark()
-      guide.announce(if settings.is_dark { "Lights out." } else { "Lights on." })
+      guide.announce(words.for_lights(settings.is_dark))
     }
     :mute => muting.toggle()
   }
@@ -71,31 +71,29 @@ fn open_menu() {
   Speaker.hush()
   chasing.leave()
   screen.enter(:menu)
-  guide.announce("Back at the Tusks. Press Space to run.")
+  guide.announce(words.back_at_menu)
 }
 
 fn open_delay() {
   screen.enter(:delay(if screen.stage.is_rehearsal() { :rehearsal } else { :menu }))
-  guide.announce("Press Space, then tap F once with each of the twelve knocks. Escape goes back.")
+  guide.announce(words.delay_keys)
 }
 
 fn open_help() {
   @is_helping = true
-  lessons = words.lessons.map(((heading, text)) => "{heading} {text}").join(" ")
-  keys = offered(:menu).map(it => "{it.keys.upper_ascii()}: {it.label}.").join(" ")
-  guide.speak("{lessons} Escape closes this, and then the keys are: {keys}")
+  guide.speak(words.help())
 }
 
 pub fn close_help() {
   @is_helping = false
-  guide.speak("Press Space to run.")
+  guide.speak(words.help_closed)
 }
 
 pub fn choose_pace(pace: Pace) { guide.answer_press(:next_pace, () => set_pace(pace)) }
 
 fn set_pace(pace: Pace) {
   settings.choose_pace(pace)
-  guide.announce("{pace.title}. {pace.meaning}")
+  guide.announce(words.for_pace(pace))
 }
 
 // Feet go by where the keys are, since those have bumps to find them by on any layout, and also by

@@ -2,6 +2,7 @@
 import ./rules/hearing { ExtraDelay }
 import ./rules/route { Seed }
 import ./settings
+import ./words
 
 // The number is none if the text isn't a whole number.
 pub type Entry = route(Int?) | delay(Int?)
@@ -25,20 +26,17 @@ pub fn settle() -> Ruling? {
 fn settle_route(typed: Int?) -> Ruling {
   if typed is some(number) and Seed.of(number) is some(seed) {
     settings.choose_route(seed)
-    return :taken("Route {settings.seed}.")
+    return :taken(words.for_route(settings.seed))
   }
 
-  :refused("A route is a whole number from 1 to 9,999. Still route {settings.seed}.")
+  :refused(words.route_refused(settings.seed))
 }
 
 fn settle_delay(typed: Int?) -> Ruling {
   if typed is some(number) and ExtraDelay.of(number) is some(delay) {
     settings.set_extra_delay(delay)
-    return :taken("Allowing for {settings.extra_delay} milliseconds.")
+    return :taken(words.for_delay(settings.extra_delay))
   }
 
-  :refused(
-    "The delay is a whole number from minus 100 to 500. "
-      + "Still allowing for {settings.extra_delay} milliseconds."
-  )
+  :refused(words.delay_refused(settings.extra_delay))
 }

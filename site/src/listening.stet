@@ -4,6 +4,7 @@ import ./guide
 import ./rules/hearing { Clocks }
 import ./rules/watch { Sound, Watch }
 import ./settings
+import ./words
 
 var latest: Watch? = none
 
@@ -12,7 +13,7 @@ pub fn ready_speaker() -> Clocks? {
   Speaker.wake()
   Speaker.hush()
   clocks = Speaker.clocks() else {
-    guide.announce("This browser can't make sound, and the game needs it.")
+    guide.announce(words.no_speaker)
     return none
   }
 

@@ -7,6 +7,7 @@ import ./rules/hearing { Clocks }
 import ./rules/sound_check { SoundCheck }
 import ./rules/watch { Sound }
 import ./settings
+import ./words
 
 pub var check: SoundCheck? = none
 
@@ -18,7 +19,7 @@ pub fn start() {
   }))
 
   @check = started
-  guide.announce("Tap along.")
+  guide.announce(words.check_begun)
 }
 
 pub fn stop() { @check = none }
@@ -41,15 +42,11 @@ pub fn follow(sound: Sound, heard: Int) {
 pub fn abandon() {
   Speaker.hush()
   stop()
-  guide.announce("The sound stopped, so nothing has changed. Space tries again.")
+  guide.announce(words.check_cut)
 }
 
 fn conclude(finished: SoundCheck) {
-  delay = finished.delay() else return guide.announce(
-    "That needs one steady tap within half a second of each knock, so nothing has changed. "
-      + "Space tries again."
-  )
-
+  delay = finished.delay() else return guide.announce(words.check_unsteady)
   settings.set_extra_delay(delay)
-  guide.announce("Allowing for {delay} milliseconds. Escape goes back.")
+  guide.announce(words.delay_measured(delay))
 }

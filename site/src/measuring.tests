@@ -31,9 +31,13 @@ test "a check that's abandoned, or gets no taps, changes nothing" {
   tab.press("escape")
   listen_until(music_time() + 2000)
   tab.press("d")
+  expect last_said()
+    == "Press Space, then tap F once with each of the twelve knocks. Escape goes back."
   tab.press("space")
   listen_until(music_time() + 11_000)
-  expect last_said().contains("nothing has changed")
+  expect last_said()
+    == "That needs one steady tap within half a second of each knock, so nothing has changed. "
+      + "Space tries again."
   expect tab.value("Extra milliseconds") == "0"
 }
 

@@ -25,7 +25,7 @@ pub fn open() {
   take_up(if screen.stage == :menu { from_the_top() } else { Rehearsal.after(chasing.chase) })
   chasing.leave()
   screen.enter(:rehearsing)
-  guide.announce("{words.for_rehearsal(@current)} {words.rehearsal_keys}")
+  guide.announce(words.rehearsal_opened(@current))
 }
 
 fn take_up(take chosen: Rehearsal) {
@@ -44,17 +44,17 @@ pub fn come_back() {
 
   Speaker.hush()
   screen.enter(:rehearsing)
-  guide.announce("{words.for_rehearsal(@current)} Space tries it.")
+  guide.announce(words.back_at_phrase(@current))
 }
 
 pub fn try_phrase() {
-  if begin(:trying) { guide.announce("Listen, then echo.") }
+  if begin(:trying) { guide.announce(words.set_off) }
 }
 
 pub fn show_phrase() {
   if not begin(:showing) { return }
   Speaker.play(music.faultless_echo(@current.chase.round))
-  guide.announce("Listen to the cart, then my echo.")
+  guide.announce(words.showing_begun)
 }
 
 // Returns whether there's any sound to be had.
@@ -79,8 +79,7 @@ pub fn stop(is_cut: Bool = false) {
 
   Speaker.hush()
   screen.enter(:rehearsing)
-  news = if is_cut { "The sound stopped." } else { "Stopped." }
-  guide.announce("{news} Space tries again.")
+  guide.announce(words.try_stopped(is_cut))
 }
 
 fn give_verdict(earliest: Int) {
@@ -88,7 +87,7 @@ fn give_verdict(earliest: Int) {
   round = @current.chase.round
   cued = max(round.ends(), earliest)
   Speaker.play(cues.for_verdict(round.verdict(), @current.route.key, round.pace, cued))
-  guide.announce("{words.for_verdict(round.verdict())} {words.for_tip(tip, round.pace)}")
+  guide.announce(words.try_judged(round.verdict(), tip, round.pace))
 }
 
 // Keeps up with what the player has heard, once a frame, until the runner's two bars are over. The
@@ -99,6 +98,6 @@ pub fn follow(sound: Sound, heard: Int, earliest: Int) {
 
   @shot.follow(@current.chase, heard)
   if sound != :playing or heard < @current.chase.round.ends() { return }
-  if screen.stage == :trying { give_verdict(earliest) } else { guide.announce("Space tries it.") }
+  if screen.stage == :trying { give_verdict(earliest) } else { guide.announce(words.ready_to_try) }
   screen.enter(:rehearsing)
 }

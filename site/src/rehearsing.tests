@@ -14,6 +14,9 @@ const single_cup: List<(Voice, Int)> = [(:cups, 77)]
 const falling_flute: List<(Voice, Int)> = [(:flute, 68), (:flute, 63), (:flute, 60), (:flute, 56)]
 const try_d = "If you felt in time, D measures your speaker's delay."
 
+const rehearsal_keys = "Space tries it, and S shows you. Up and down change the phrase, and G the "
+  + "gap. D is the delay, V the guide and L the lights. Escape goes back."
+
 // A key, and its time from the first step's.
 type Tap = (Text, Int)
 
@@ -52,7 +55,7 @@ test "a try sounds like the chase's phrase, and no verdict moves the gap or scor
   for key in ["escape", "escape"] { tab.press(key) }
   saved = tab.stored(:local, "settings")
   tab.press("r")
-  expect is_told(tab, "Phrase 1, Moi Avenue, two bars behind. {words.rehearsal_keys}")
+  expect is_told(tab, "Phrase 1, Moi Avenue, two bars behind. {rehearsal_keys}")
   for _ in 0..3 {
     tab.press("space")
     expect from_zero(last_music()) == in_chase and last_music().count(it => it.voice == :bell) == 2
@@ -270,7 +273,7 @@ test "R takes a paused chase's worst phrase, and the next chase is none the wors
   opening = from_zero(last_music())
   for misses in [0, 0, 2, 3, 3] { echo(tab, misses, lag: saved_delay) }
   for key in ["escape", "r"] { tab.press(key) }
-  expect is_told(tab, "Phrase 4, Digo Road, one bar behind. {words.rehearsal_keys}")
+  expect is_told(tab, "Phrase 4, Digo Road, one bar behind. {rehearsal_keys}")
   if each(false, true) {
     tab.press("space")
     echo(tab, lag: saved_delay)
