@@ -1,17 +1,16 @@
 import ./audio/speaker { Speaker }
 import ./audio/web_speaker { WebSpeaker }
 import ./chasing
-import ./commands { Command }
 import ./controls
 import ./entries
 import ./guide
 import ./measuring
 import ./muting
 import ./pads
-import ./panels/button { CommandButton }
 import ./panels/delay { Delay, DelayTitle }
 import ./panels/help { Help }
 import ./panels/menu { Menu, Title }
+import ./panels/options { Options }
 import ./panels/rehearsal { BetweenTries, Rehearsed, Trying }
 import ./panels/results { Outcome, Results }
 import ./panels/running { Figures, Paused, Running }
@@ -104,43 +103,6 @@ view Page() {
     <Options/>
     if controls.is_helping { <Help/> }
   </div>
-}
-
-view Options() {
-  // The new screen's options wait with its other buttons, since another row would move the pads.
-  live offered: List<Command> = if pads.left_over is none {
-    commands.offered(screen.stage)
-  } else {
-    [:mute]
-  }
-
-  <footer>
-    for command in @offered {
-      match command {
-        :voice => <CommandButton
-          command={command}
-          class="ghost small"
-          aria-pressed={settings.has_voice}
-        />
-        :lights_out => <CommandButton
-          command={command}
-          class="ghost small"
-          aria-pressed={settings.is_dark}
-        />
-        :mute => <CommandButton
-          command={command}
-          class="ghost small mute"
-          aria-pressed={settings.is_muted}
-        />
-        :menu | :come_back if screen.stage is :delay(_) => <CommandButton
-          command={command}
-          class="ghost small"
-        />
-        :pause | :stop | :help | :delay => <CommandButton command={command} class="ghost small"/>
-        else => {}
-      }
-    }
-  </footer>
 }
 
 view Stage() {

@@ -26,17 +26,28 @@ pub table Command | label: Str           | keys: Str {
   mute            | "Mute"               | "m"
 }
 
-pub fn offered(stage: Stage) -> List<Command> { own_commands(stage) + [Command.mute] }
+// The commands whose keys work on a screen.
+pub fn offered(stage: Stage) -> List<Command> { in_panel(stage) + options(stage) }
 
-table own_commands(stage: Stage) -> List<Command> {
-  :menu               => [:start, :rehearse, :next_pace, :new_route, :help, :delay, :voice, :lights_out]
-  :delay(:menu)       => [:measure, :menu]
-  :running            => [:pause]
-  :paused             => [:resume, :rehearse, :menu, :voice, :lights_out]
-  :finished           => [:again, :rehearse, :menu, :voice, :lights_out]
-  :rehearsing         => [:try_phrase, :show_phrase, :next_phrase, :previous_phrase, :next_gap, :delay, :menu, :voice, :lights_out]
-  :delay(:rehearsal)  => [:measure, :come_back]
-  :trying or :showing => [:stop]
+// The screen's own panel lays out the controls for these.
+table in_panel(stage: Stage) -> List<Command> {
+  :menu                           => [:start, :rehearse, :next_pace, :new_route]
+  :paused                         => [:resume, :rehearse, :menu]
+  :finished                       => [:again, :rehearse, :menu]
+  :rehearsing                     => [:try_phrase, :show_phrase, :next_phrase, :previous_phrase, :next_gap, :menu]
+  :delay(_)                       => [:measure]
+  :running or :trying or :showing => []
+}
+
+// These are the row of small buttons under the panel.
+pub table options(stage: Stage) -> List<Command> {
+  :menu                => [:help, :delay, :voice, :lights_out, :mute]
+  :running             => [:pause, :mute]
+  :paused or :finished => [:voice, :lights_out, :mute]
+  :rehearsing          => [:delay, :voice, :lights_out, :mute]
+  :trying or :showing  => [:stop, :mute]
+  :delay(:menu)        => [:menu, :mute]
+  :delay(:rehearsal)   => [:come_back, :mute]
 }
 
 pub fn shortcut(command: Command) -> shortcuts.Command<Command> {

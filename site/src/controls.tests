@@ -127,3 +127,26 @@ test "however the delay's field is left, a valid delay is kept and any other cha
   tab.press("d")
   expect tab.value("Extra milliseconds") == kept
 }
+
+test "each screen has its own row of options, in which only the switches can be pressed in" {
+  (keys, labels) = each(
+    ("l", "How to play, Speaker delay, Spoken guide, Lights out, Mute"),
+    ("space", "Pause, Mute"),
+    ("space escape", "Spoken guide, Lights out, Mute"),
+    ("r", "Speaker delay, Spoken guide, Lights out, Mute"),
+    ("r space", "Stop, Mute"),
+    ("r s", "Stop, Mute"),
+    ("d", "Back to the start, Mute"),
+    ("r d", "Back to the phrase, Mute"),
+  )
+
+  tab = open_game()
+  for key in keys.split(' ') { tab.press(key) }
+  options = labels.split_text(", ").list()
+  expect tab.count(css("footer button")) == options.size
+  for i, label in options {
+    expect tab.name_of(css("footer button:nth-of-type({i + 1})")) == label
+    is_switch = label is "Spoken guide" | "Lights out" | "Mute"
+    expect (tab.attribute(label, "aria-pressed") is not none) == is_switch
+  }
+}
