@@ -71,7 +71,7 @@
   color: var(--night);
   text-align: center;
 
-  & h1, & h2 { color: inherit; font: 800 clamp(1.7rem, min(5vw, 8vh), 4.2rem) / 1.1 var(--font-heading) }
+  & h1 { color: inherit; font: 800 clamp(1.7rem, min(5vw, 8vh), 4.2rem) / 1.1 var(--font-heading) }
   & p { max-width: none; color: inherit; font-size: clamp(0.9rem, 1.5vw, 1.2rem); font-weight: 600 }
 }
 

@@ -86,7 +86,7 @@ view Page() {
     on.keydown={controls.press(event)}
   >
     <div class="kanga">
-      <Stage/>
+      <Picture/>
       <p id="caption" class="caption" role="status">{guide.caption}</p>
     </div>
     <div class="deck">
@@ -105,7 +105,8 @@ view Page() {
   </div>
 }
 
-view Stage() {
+// The scene, or the dark, with the screen's title or figures over it.
+view Picture() {
   live is_rehearsal = screen.stage.is_rehearsal()
   live shot = if @is_rehearsal { rehearsing.shot } else { chasing.shot }
 

@@ -3,7 +3,7 @@ import ../entries
 import ../settings
 import ./button { CommandButton }
 import ./number_field { NumberField }
-import ./running { Pad }
+import ./pad { Pad }
 
 pub view DelayTitle() {
   <hgroup class="title">

@@ -4,7 +4,7 @@ import ../scene/chart { Chart }
 import ../screen
 import ../settings
 import ./button { CommandButton }
-import ./running { Pad }
+import ./pad { Pad }
 
 pub view Rehearsed(rehearsal: Rehearsal, time: Int) {
   live round = rehearsal.chase.round

@@ -2,7 +2,7 @@
 import ../chasing
 import ../words
 import ./button { CommandButton }
-import ./running { Progress }
+import ./progress { Progress }
 
 pub view Outcome() {
   <hgroup class="title outcome">

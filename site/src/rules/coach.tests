@@ -72,8 +72,8 @@ test "a tap outside the runner's turn is never named" {
   expect tip_after(without(7) + [(:left, 3640)]) == :missed(7)
 }
 
-// The ticket's rules, one millisecond at a time. It takes only the round's marks and strays on
-// trust.
+// README.md's rules for a tip, one millisecond at a time. It takes only the round's marks and
+// strays on trust.
 fn slow_tip(round: Round, dues: [Int], taps: [Int]) -> Tip {
   beat = 2 * round.pace.tick_ms
   (from, to) = (dues[0] - 3 * beat / 2, dues[dues.size - 1] + 3 * beat / 2)
