@@ -1,5 +1,8 @@
 import test_tabs { css }
-import ./ears { cart_strikes, listen_until, wait_until, FakeSpeaker, echo, last_said, open_game }
+import ./ears {
+  FakeSpeaker, cart_strikes, echo, last_music, last_played, last_said, listen_until, music_time,
+  open_game, wait_until,
+}
 
 test "the cart can be caught by ear alone" with test_tabs, Speaker = FakeSpeaker() {
   set_time_limit(120s)
@@ -18,7 +21,7 @@ test "the cart can be caught by ear alone" with test_tabs, Speaker = FakeSpeaker
   expect said[11..] == ["Stay with it. The Old Port.", "Reach for it!", "Caught it!"]
 
   // The results wait for the unison, which ends five bars after its cue.
-  cued = ears.last_music()[0].at
+  cued = last_music()[0].at
   listen_until(cued + 5 * 2240)
   expect last_said() == "Caught it!" and tab.count(css(".sunburst")) == 1
   listen_until(cued + 5 * 2240 + 2500)
@@ -83,7 +86,7 @@ test "a step appears under the cart as it sounds, and slides to the runner"
   // It has 700 pixels to cover in two bars, which are 4,480 ms.
   for later in [300, 2000, 4200] {
     listen_until(sounded + later)
-    x = 940.0 - 700.0 * F64(ears.music_time() - sounded) / 4480.0
+    x = 940.0 - 700.0 * F64(music_time() - sounded) / 4480.0
     expect tab.attribute(css(".footing + .step"), "transform") == "translate({x.to_fixed(1)} 495)"
   }
 
@@ -154,7 +157,7 @@ test "on a phone, the runner, the cart, the figures and every control of a chase
   }
 
   tab.tap("Left foot")
-  expect ears.last_played().map(note => note.voice) == [:sandal]
+  expect last_played().map(note => note.voice) == [:sandal]
 }
 
 test "random clicks and keys break nothing" with test_tabs {

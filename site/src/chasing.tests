@@ -1,7 +1,7 @@
 import test_tabs { css, role }
 import ./ears {
-  FakeSpeaker, cart_strikes, echo, last_played, last_said, listen_until, music_time, open_game,
-  wait_until,
+  FakeSpeaker, cart_strikes, echo, gap_by_ear, last_played, last_said, listen_until, music_time,
+  open_at_haraka, open_game, stall_a_frame, wait_until,
 }
 
 with test_tabs, Speaker = FakeSpeaker()
@@ -118,7 +118,7 @@ test "a step that's taken while a frame is held up still counts" {
   tab.press("space")
   last = cart_strikes().last() else panic("the cart is silent")
   wait_until(last.at + two_bars_ms - 250)
-  ears.stall_a_frame(700)
+  stall_a_frame(700)
   tab.press("f")
   expect tab.texts(css("#score")) == ["20"]
 }
@@ -130,12 +130,12 @@ test "no stall changes what a phrase earns, at any pace, however late in its win
   tab = open_game()
   tab.click(pace)
   tab.press("space")
-  (strikes, gap) = (cart_strikes(), ears.gap_by_ear())
+  (strikes, gap) = (cart_strikes(), gap_by_ear())
   for strike in strikes {
     pressed = strike.at + gap + window_ms
     if pressed - 250 >= music_time() {
       wait_until(pressed - 250)
-      ears.stall_a_frame(stall_ms)
+      stall_a_frame(stall_ms)
     }
 
     wait_until(pressed)
@@ -161,7 +161,7 @@ test "each phrase's count of steps can be read without a mouse" {
 }
 
 test "another tab's pace waits for the first screen, and changes no paused chase or its rehearsal" {
-  tab = ears.open_at_haraka()
+  tab = open_at_haraka()
   tab.press("space")
   echo(tab, lag: 70)
   tab.press("escape")

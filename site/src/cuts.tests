@@ -1,55 +1,12 @@
 // What happens when the device cuts the sound, or is slow to start it.
 import test_tabs { BrowserTab, css }
-import ./audio/note { Note }
 import ./audio/speaker { Speaker }
 import ./ears {
-  cart_strikes, echo, gap_by_ear, is_told, last_music, last_said, last_signal, let_pass,
-  listen_until, music_time, open_at_haraka, wait_until,
-}
-import ./rules/hearing { Clocks }
-
-with test_tabs, Device = FakeDevice { opened: Clock.now() }, Speaker = DeviceSpeaker {}
-
-shared port Device = FakeDevice { cut, freeze, restore, clocks }
-
-// The music's clock stands still for as long as the sound is cut. Times are by the page's clock.
-type FakeDevice { opened: Moment, cut_at: Int? = none, silent_ms: Int = 0, stops: Int = 0 }
-
-fn FakeDevice.page_time(self) -> Int { (Clock.now() - @opened).ms() }
-
-// The browser reports a cut, but not a freeze.
-fn FakeDevice.freeze(edit self) { @cut_at = @page_time() }
-
-fn FakeDevice.cut(edit self) {
-  @freeze()
-  @stops += 1
+  FakeSpeaker, SoundCard, cart_strikes, echo, gap_by_ear, is_told, last_music, last_said,
+  last_signal, let_pass, listen_until, music_time, open_at_haraka, tap_along, wait_until,
 }
 
-fn FakeDevice.restore(edit self) {
-  cut_at = @cut_at.take() else panic("the sound wasn't cut")
-  @silent_ms += @page_time() - cut_at
-}
-
-fn FakeDevice.clocks(self) -> Clocks {
-  page_time = @page_time()
-  Clocks {
-    sent: 5000 + (@cut_at else page_time) - @silent_ms,
-    latency: 0,
-    page_time,
-    stops: @stops,
-  }
-}
-
-type DeviceSpeaker {}
-
-DeviceSpeaker is Speaker {
-  fn wake(self) {}
-  fn play(self, _notes: [Note]) {}
-  fn hush(self) {}
-  fn set_muted(self, _is_muted: Bool) {}
-  fn say(self, _words: Str) {}
-  fn clocks(self) -> Clocks? { Device.clocks() }
-}
+with test_tabs, Speaker, SoundCard = FakeSpeaker()
 
 const saved_delay = 70
 const chase_cut = "The sound stopped. Space takes this phrase again, and Escape gives up."
@@ -74,11 +31,11 @@ test "a cut pauses the chase until Space, which takes the whole phrase again" {
   run_until(tab, second[1].at + gap_by_ear() + saved_delay)
   expect tab.texts(css("#score")) == ["180"]
   hushes = Speaker.hush.calls.size
-  Device.cut()
+  SoundCard.cut()
   let_pass(1000)
   expect is_told(tab, chase_cut) and Speaker.hush.calls.size == hushes + 1
 
-  Device.restore()
+  SoundCard.restore()
   tab.press("f")
   let_pass(10_000)
   expect is_told(tab, chase_cut) and tab.is_visible("Carry on")
@@ -106,13 +63,13 @@ test "no cut costs a slip or any ground, whenever it comes and however short it 
   tab.press("space")
   first = cart_strikes()
   run_until(tab, music_time() + into_ms)
-  Device.cut()
+  SoundCard.cut()
   if is_drumming {
     for key in ["f", "j", "f"] { tab.press(key) }
   }
 
   let_pass(length_ms)
-  Device.restore()
+  SoundCard.restore()
   let_pass(1000 - length_ms)
   expect is_told(tab, chase_cut)
 
@@ -129,17 +86,17 @@ test "a cut that the browser doesn't report is noticed within a second too" {
   if is_measuring { tab.press("d") }
   tab.press("space")
   let_pass(9000)
-  Device.freeze()
+  SoundCard.freeze()
   let_pass(1000)
   expect is_told(tab, if is_measuring { check_cut } else { chase_cut })
 }
 
 test "sound that takes two seconds to start isn't a cut" {
   tab = open_at_haraka()
-  Device.cut()
+  SoundCard.cut()
   tab.press("space")
   let_pass(2000)
-  Device.restore()
+  SoundCard.restore()
   echo(tab, lag: saved_delay)
   expect is_told(tab, "Gaining.") and tab.texts(css("#score")) == ["140"]
 }
@@ -149,7 +106,7 @@ test "sound that hasn't started three seconds after Space is a cut, each time" {
   words = if is_measuring { check_cut } else { chase_cut }
   tab = open_at_haraka()
   if is_measuring { tab.press("d") }
-  Device.cut()
+  SoundCard.cut()
   for _ in 0..2 {
     tab.press("space")
     let_pass(2900)
@@ -169,7 +126,7 @@ test "a cut during the unison skips to the results, and the best score is kept" 
   for _ in 0..14 { echo(tab, lag: saved_delay) }
   let_pass(5000)
   expect is_told(tab, "Caught it!")
-  Device.cut()
+  SoundCard.cut()
   let_pass(1000)
   expect last_said().starts_with("112 of 112 steps, for 11,480 points.")
   expect tab.texts(css("h1")) == ["You caught the cart!"]
@@ -188,9 +145,9 @@ test "a cut ends the sound check, drops the rest of its knocks and keeps the old
   }
 
   hushes = Speaker.hush.calls.size
-  Device.cut()
+  SoundCard.cut()
   let_pass(length_ms)
-  Device.restore()
+  SoundCard.restore()
   let_pass(1000 - length_ms)
   expect is_told(tab, check_cut) and Speaker.hush.calls.size == hushes + 1
   listen_until(music_time() + 11_000)
@@ -200,8 +157,8 @@ test "a cut ends the sound check, drops the rest of its knocks and keeps the old
 test "a cut in a rehearsal's sound check leaves the way back to the phrase" {
   tab = open_at_haraka()
   for key in ["r", "up", "g", "d", "space"] { tab.press(key) }
-  ears.tap_along(tab, last_music()[..10])
-  Device.cut()
+  tap_along(tab, last_music()[..10])
+  SoundCard.cut()
   let_pass(250)
   expect is_told(tab, check_cut) and tab.value("Extra milliseconds") == "70"
   expect tab.is_visible("Measure it") and tab.is_visible("Back to the phrase")
@@ -218,11 +175,11 @@ test "a cut stops a try unjudged, whether or not it's reported, and the next sta
   for key in ["r", "space"] { tab.press(key) }
   run_until(tab, music_time() + into_ms)
   (hushes, plays) = (Speaker.hush.calls.size, Speaker.play.calls.size)
-  if is_reported { Device.cut() } else { Device.freeze() }
+  if is_reported { SoundCard.cut() } else { SoundCard.freeze() }
 
   // With longer waits, the frame that ends the try would read clocks from before the freeze.
   for _ in 0..20 { let_pass(50) }
-  Device.restore()
+  SoundCard.restore()
   let_pass(14_000)
   expect is_told(tab, "The sound stopped. Space tries again.")
   expect (Speaker.hush.calls.size, Speaker.play.calls.size) == (hushes + 1, plays)
@@ -237,7 +194,7 @@ test "a cut stops a showing" {
   tab = open_at_haraka()
   for key in ["r", "s"] { tab.press(key) }
   let_pass(6000)
-  Device.cut()
+  SoundCard.cut()
   let_pass(250)
   expect is_told(tab, "The sound stopped. Space tries again.")
 }

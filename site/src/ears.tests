@@ -9,13 +9,31 @@ import ./rules/hearing { Clocks }
 // The music's clock differs from the page's, so that code which mixes them up fails.
 const music_ahead_ms = 5000
 
+// How a test stops the fake speaker's sound. The browser reports a cut, but not a freeze.
+pub port SoundCard {
+  cut()
+  freeze()
+  restore()
+}
+
 // `busy` is how long after an event the page gets round to reading the clocks. The music
 // plays `speed` times too fast, so that a test which takes no steps can get to its end quickly.
-pub type FakeSpeaker { latency: Int, busy: Int, speed: Int, opened: Moment }
+// Its clock stands still while the sound is stopped. Times are by the page's clock.
+pub shared type FakeSpeaker {
+  latency: Int,
+  busy: Int,
+  speed: Int,
+  opened: Moment,
+  stopped_at: Int? = none,
+  silent_ms: Int = 0,
+  stops: Int = 0,
+}
 
 pub fn FakeSpeaker.new(latency: Int = 0, busy: Int = 0, speed: Int = 1) -> FakeSpeaker {
   FakeSpeaker { latency, busy, speed, opened: Clock.now() }
 }
+
+fn FakeSpeaker.page_time(self) -> Int { (Clock.now() - @opened).ms() + @busy }
 
 pub FakeSpeaker is Speaker {
   fn wake(self) {}
@@ -25,8 +43,28 @@ pub FakeSpeaker is Speaker {
   fn say(self, _words: Str) {}
 
   fn clocks(self) -> Clocks? {
-    page_time = (Clock.now() - @opened).ms() + @busy
-    Clocks { sent: @speed * page_time + music_ahead_ms, latency: @latency, page_time }
+    page_time = @page_time()
+    played_ms = (@stopped_at else page_time) - @silent_ms
+    Clocks {
+      sent: @speed * played_ms + music_ahead_ms,
+      latency: @latency,
+      page_time,
+      stops: @stops,
+    }
+  }
+}
+
+pub FakeSpeaker is SoundCard {
+  fn cut(edit self) {
+    @stopped_at = @page_time()
+    @stops += 1
+  }
+
+  fn freeze(edit self) { @stopped_at = @page_time() }
+
+  fn restore(edit self) {
+    stopped_at = @stopped_at.take() else panic("the sound wasn't stopped")
+    @silent_ms += @page_time() - stopped_at
   }
 }
 
@@ -64,13 +102,6 @@ pub fn let_pass(ms: Int) {
 pub fn stall_a_frame(ms: Int) {
   now = Speaker.clocks() else panic("the speaker has no clock")
   Speaker.clocks.answer_next(Clocks { ..now, sent: now.sent + ms, page_time: now.page_time + ms })
-  wait(250ms)
-}
-
-// Waits for the next frame, at which the browser reports that the sound has stopped.
-pub fn cut_the_sound() {
-  now = Speaker.clocks() else panic("the speaker has no clock")
-  Speaker.clocks.answer_next(Clocks { ..now, stops: 1 })
   wait(250ms)
 }
 

@@ -2,7 +2,9 @@
 import test_tabs { BrowserTab, css, role }
 import ./audio/speaker { Speaker }
 import ./commands
-import ./ears { FakeSpeaker, open_at_haraka, said_since }
+import ./ears {
+  FakeSpeaker, cart_strikes, is_told, last_music, last_said, open_at_haraka, said_since,
+}
 import ./rules/route
 import ./stage { Stage }
 import ./thumbs
@@ -22,7 +24,7 @@ fn answers(tab: BrowserTab, field: Str, typed: Str, way_out: Str) -> List<Text> 
   before = Speaker.say.calls.size
   tab.type(field, typed)
   if way_out.has(' ') { tab.click(way_out) } else { tab.press(way_out) }
-  expect tab.texts(role(:status)) == [ears.last_said()] and not tab.screen().contains("Dismiss")
+  expect tab.texts(role(:status)) == [last_said()] and not tab.screen().contains("Dismiss")
   said_since(before)
 }
 
@@ -111,7 +113,7 @@ test "whatever route is typed, the one that's told and shown is the one that's r
   }
 
   tab.press("space")
-  expect ears.cart_strikes().map(it => it.pitch)
+  expect cart_strikes().map(it => it.pitch)
     == route.compose(in_use, :run).phrases[0].hits.map(it => it.pitch)
 }
 
@@ -159,7 +161,7 @@ test "a field that's left unedited gets no answer" {
   tab.press("d")
   expect answers(tab, delay_field, "600", "enter") == [delay_refused]
   tab.press_in(delay_field, "escape")
-  expect ears.last_said() == going_back
+  expect last_said() == going_back
 }
 
 test "a press that leaves a refused route starts nothing, and a second press does" {
@@ -170,18 +172,18 @@ test "a press that leaves a refused route starts nothing, and a second press doe
   tab.type("Route", "10000")
   spot = thumbs.spot_in(tab.bounding_box(button))
   device.press_at(tab, spot)
-  expect said_since(0) == [route_refused] and ears.is_told(tab, route_refused)
+  expect said_since(0) == [route_refused] and is_told(tab, route_refused)
   expect tab.value("Route") == "42" and Speaker.play.calls.is_empty()
   device.press_at(tab, spot)
-  expect ears.last_said().starts_with(opening) and tab.address() == "/?route=42"
+  expect last_said().starts_with(opening) and tab.address() == "/?route=42"
 }
 
 test "one press runs a good route" {
   tab = open_at_haraka()
   tab.type("Route", "77")
   tab.click("Run after it")
-  expect ears.is_told(tab, "Listen, then echo. Moi Avenue.")
-  expect ears.cart_strikes().map(it => it.pitch)
+  expect is_told(tab, "Listen, then echo. Moi Avenue.")
+  expect cart_strikes().map(it => it.pitch)
     == route.compose(77, :run).phrases[0].hits.map(it => it.pitch)
 }
 
@@ -194,7 +196,7 @@ test "a pace's words follow a refusal, and a sound check waits for a second pres
   expect answers(tab, delay_field, "600", "Measure it") == [delay_refused]
   expect Speaker.play.calls.is_empty()
   tab.click("Measure it")
-  expect ears.is_told(tab, "Tap along.") and ears.last_music().size == 12
+  expect is_told(tab, "Tap along.") and last_music().size == 12
 }
 
 // Each screen that has a field, with the keys that lead to it and a number that it refuses.
@@ -275,7 +277,7 @@ test "the button that left a refused number has the focus, so the keys work" {
   tab.type("Route", "10000")
   tab.click("Run after it")
   tab.press(each("space", "enter"))
-  expect ears.is_told(tab, "Listen, then echo. Moi Avenue.")
+  expect is_told(tab, "Listen, then echo. Moi Avenue.")
 }
 
 test "in a muted game, a refused route is captioned first, and the need for sound second" {

@@ -1,6 +1,7 @@
 import test_tabs
 import ./ears {
-  FakeSpeaker, echo, last_music, last_said, listen_until, music_time, open_game, tap_along, is_told,
+  FakeSpeaker, cart_strikes, echo, is_told, last_music, last_said, listen_until, music_time,
+  open_at_haraka, open_game, tap_along,
 }
 
 with test_tabs, Speaker = FakeSpeaker(latency: 40)
@@ -45,14 +46,14 @@ test "with the longest delay, the verdict still waits for the last step" {
   tab = open_game()
   tab.store(:local, "settings", `{"extra_delay": 500}`)
   tab.press("space")
-  steps = ears.cart_strikes().size
+  steps = cart_strikes().size
   echo(tab, lag: 620)
   expect tab.name_of(test_tabs.css(".phrase.strong"))
     == "Two bars, strong: {steps} of {steps} steps"
 
   // This is when the next phrase's last step is heard to be due. Without the delay it would be
   // over.
-  last = ears.cart_strikes().last() else panic("the cart is silent")
+  last = cart_strikes().last() else panic("the cart is silent")
   listen_until(last.at + 5120 + 500)
   expect last_said() == "Gaining."
 }
@@ -66,7 +67,7 @@ test "a typed delay is kept when Escape goes back" {
 }
 
 test "a sound check goes on when the window loses the focus" with Speaker = FakeSpeaker() {
-  tab = ears.open_at_haraka()
+  tab = open_at_haraka()
   for key in ["d", "space"] { tab.press(key) }
   knocks = last_music()
   tap_along(tab, knocks[..2])

@@ -1,7 +1,7 @@
 import test_tabs { BrowserTab, css, role }
 import ./ears {
-  FakeSpeaker, echo, from_zero, is_told, last_music, last_played, last_said, cart_strikes,
-  wait_until, listen_until, music_time, open_at_haraka,
+  FakeSpeaker, cart_strikes, echo, from_zero, is_told, last_music, last_played, last_said, let_pass,
+  listen_until, music_time, open_at_haraka, open_game, wait_until,
 }
 import ./rules/route
 
@@ -108,7 +108,7 @@ test "a muted rehearsal is captioned, and gives an ordinary try once the sound i
 test "muting is remembered, and older settings are kept and aren't muted" {
   kept = `"pace":"run","extra_delay":70,"has_voice":false,"is_dark":true`
   best = `"best_by_pace":{"run":11480,"jog":7}`
-  tab = ears.open_game("/?route=42")
+  tab = open_game("/?route=42")
   tab.store(:local, "settings", "\{{kept},{best}}")
   tab.reload()
   expect caption(tab).starts_with("Sound on. Try your feet") and not is_speaker_muted()
@@ -140,7 +140,7 @@ test "M only types in a field, and counts once however long it's held" {
 
 test "another tab follows the setting, and only the one that was pressed speaks" {
   first = after_keys(["r"])
-  second = ears.open_game()
+  second = open_game()
   second.press("m")
   expect has_just_muted(first) and has_just_muted(second) and Speaker.set_muted.calls.size == 2
   first.press("m")
@@ -199,7 +199,7 @@ test "muting pauses a chase at no cost, and the whole phrase is sounded before i
   is_from_outside = each(false, true)
   mute(tab, is_from_outside)
   expect has_just_muted(tab) and Speaker.hush.calls.size == hushes + 1
-  if is_from_outside { ears.let_pass(2000) }
+  if is_from_outside { let_pass(2000) }
   expect tab.is_visible("Carry on")
   tab.press("space")
   listen_until(music_time() + 20_000)

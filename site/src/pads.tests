@@ -3,11 +3,12 @@ import test_tabs { BrowserTab, css, wait }
 import ./audio/note { Note }
 import ./audio/speaker { Speaker }
 import ./ears {
-  FakeSpeaker, cart_strikes, cut_the_sound, echo, is_told, last_said, let_pass, music_time,
+  FakeSpeaker, SoundCard, cart_strikes, echo, is_told, last_said, let_pass, music_time,
+  open_at_haraka,
 }
 import ./thumbs { Device, Spot, desktop, open_on, places_of, sideways, spot_in, upright }
 
-with test_tabs, Speaker = FakeSpeaker()
+with test_tabs, Speaker, SoundCard = FakeSpeaker()
 
 const saved_delay = 70
 const beat_ms = 560
@@ -26,6 +27,13 @@ fn step_on(tab: BrowserTab, device: Device, pads: [Spot], strikes: [Note], late_
   }
 }
 
+// The sound is back at once, and the page hears of the cut at its next frame.
+fn cut_briefly() {
+  SoundCard.cut()
+  SoundCard.restore()
+  wait(250ms)
+}
+
 fn expect_pads_for(tab: BrowserTab, ms: Int, then: Str) {
   let_pass(ms - 1)
   expect tab.count(css(".pad")) == 2 and not tab.is_visible(then)
@@ -41,7 +49,7 @@ test "the steps that follow a cut leave the chase paused" {
   echo(tab, lag: saved_delay)
   (pads, strikes) = (spots_on_pads(tab, down), cart_strikes())
   step_on(tab, device, pads, strikes[..2])
-  cut_the_sound()
+  cut_briefly()
   step_on(tab, device, pads, strikes[2..])
   expect is_told(tab, "The sound stopped. Space takes this phrase again, and Escape gives up.")
   expect_pads_for(tab, 2000, then: "Carry on")
@@ -66,7 +74,7 @@ test "a late echo leaves the try's verdict, marks and phrase alone" {
 
 test "tapping along with the unison, and for five seconds more, leaves the results up" {
   set_time_limit(120s)
-  tab = ears.open_at_haraka()
+  tab = open_at_haraka()
   tab.press("space")
   for _ in 0..14 { echo(tab, lag: saved_delay) }
   var beats = 0, beats_after = 0
@@ -82,7 +90,7 @@ test "tapping along with the unison, and for five seconds more, leaves the resul
 }
 
 test "the keys don't wait for the pads, and nor do the buttons after Stop or Pause" {
-  tab = ears.open_at_haraka()
+  tab = open_at_haraka()
   for key in ["r", "space"] { tab.press(key) }
   echo(tab, lag: saved_delay)
   while last_said() != "Strong. Clean." { wait(50ms) }
@@ -110,7 +118,7 @@ type Stop = cut | leaving | other_tab | music_ends
 // Returns the button that should follow. The stop was a frame ago at most.
 fn stop_unasked(tab: BrowserTab, play: Play, stop: Stop) -> Str {
   match stop {
-    :cut => cut_the_sound()
+    :cut => cut_briefly()
     :leaving => {
       tab.hide()
       tab.show()
@@ -136,9 +144,9 @@ test "however the play stops unasked, the pads are feet until two seconds after 
   play: Play,
   stop: Stop,
   touches: [Touch; 3],
-) with Speaker = FakeSpeaker(speed: 30) {
+) with Speaker, SoundCard = FakeSpeaker(speed: 30) {
   set_time_limit(120s)
-  tab = ears.open_at_haraka()
+  tab = open_at_haraka()
   for key in play.keys.split(' ') { tab.press(key) }
   button = stop_unasked(tab, play, stop)
   caption = tab.texts(css("#caption"))
@@ -160,7 +168,7 @@ test "however the play stops unasked, the pads are feet until two seconds after 
 
 test "pads that aren't touched go two seconds after the stop, whatever the keys do meanwhile" {
   play = each(Play.chase, Play.a_try, Play.showing)
-  tab = ears.open_at_haraka()
+  tab = open_at_haraka()
   for key in play.keys.split(' ') { tab.press(key) }
   tab.click("Left foot")
   let_pass(1500)
@@ -171,7 +179,8 @@ test "pads that aren't touched go two seconds after the stop, whatever the keys 
   expect_pads_for(tab, 1000, then: button)
 }
 
-test "a stop doesn't move the pads, in any window" with Speaker = FakeSpeaker(speed: 30) {
+test "a stop doesn't move the pads, in any window"
+    with Speaker, SoundCard = FakeSpeaker(speed: 30) {
   set_time_limit(120s)
   (play, stop) = each((Play.chase, Stop.cut), (:chase, :music_ends), (:a_try, :music_ends))
   tab = open_on(each(upright, desktop))
@@ -185,7 +194,7 @@ test "the pads wait for both thumbs, even if the device takes one's touch away" 
   tab = open_on(upright)
   for key in ["l", "space"] { tab.press(key) }
   tab.finger_down("Left foot", 20.0, 20.0, finger: 1)
-  cut_the_sound()
+  cut_briefly()
   tab.finger_down("Right foot", 20.0, 20.0, finger: 2)
   tab.finger_up(finger: 2)
   let_pass(3000)
@@ -195,7 +204,7 @@ test "the pads wait for both thumbs, even if the device takes one's touch away" 
 
 test "leaving the window during the unison gives the results at once, and their buttons later" {
   set_time_limit(120s)
-  tab = ears.open_at_haraka()
+  tab = open_at_haraka()
   tab.press("space")
   for _ in 0..14 { echo(tab, lag: saved_delay) }
   let_pass(4000)
@@ -211,12 +220,12 @@ test "leaving the window during the unison gives the results at once, and their 
 }
 
 test "R takes the waiting pads away at once, and rehearses the chase's worst phrase" {
-  tab = ears.open_at_haraka()
+  tab = open_at_haraka()
   tab.press("space")
   for misses in [0, 2] { echo(tab, misses, lag: saved_delay) }
   expect is_told(tab, "Ragged.")
   let_pass(1000)
-  cut_the_sound()
+  cut_briefly()
   let_pass(500)
   expect tab.count(css(".pad")) == 2
   tab.press("r")

@@ -3,7 +3,7 @@ import ./audio/note { Note }
 import ./audio/voices { Voice }
 import ./ears {
   FakeSpeaker, cart_strikes, echo, from_zero, gap_by_ear, is_told, last_music, last_played,
-  last_said, listen_until, music_time, open_at_haraka, wait_until,
+  last_said, listen_until, music_time, open_at_haraka, stall_a_frame, wait_until,
 }
 
 with test_tabs, Speaker = FakeSpeaker()
@@ -213,7 +213,7 @@ test "a tap that's made while a frame is held up still reaches the coach" {
   tab = after_keys(["r", "space"])
   last = cart_strikes()[6].at + 4480 + saved_delay
   wait_until(last + 500)
-  ears.stall_a_frame(60_000)
+  stall_a_frame(60_000)
   tab.press("f")
   listen_until(last + 1500)
   expect is_told(tab, "Stumbled. You missed step 1.")

@@ -1,7 +1,10 @@
 // What the player is told when the device won't save.
 import test_tabs { BrowserTab, css }
 import ./audio/speaker { Speaker }
-import ./ears { FakeSpeaker, echo, is_told, last_said, let_pass, open_at_haraka }
+import ./ears {
+  FakeSpeaker, echo, gap_by_ear, is_told, last_music, let_pass, open_at_haraka, open_game,
+  said_since, wait_until,
+}
 import ./thumbs { open_on, sideways, upright }
 
 with test_tabs, Speaker = FakeSpeaker()
@@ -15,7 +18,7 @@ test "the guide says once that nothing can be saved, and nothing covers the chas
   tab.tap("Mbio")
   expect is_told(tab, "Mbio. Flat out, with trickier footwork. {warning}")
   tab.tap("Run after it")
-  expect ears.gap_by_ear() == 16 * 240
+  expect gap_by_ear() == 16 * 240
   let_pass(1000)
 
   // A control that's covered can't be tapped.
@@ -67,7 +70,7 @@ test "a refusal, a button's words and the warning are one line, even as the guid
   expect is_told(tab, line)
   tab.press("p")
   expect tab.texts(css("#caption")) == ["Mbio. Flat out, with trickier footwork."]
-  expect ears.said_since(0) == [line]
+  expect said_since(0) == [line]
 }
 
 // Each is a way to make the page's first save. A step is a key, a button, or a number to type.
@@ -81,8 +84,8 @@ fn take_step(tab: BrowserTab, step: Str) {
   if step.to_int() is not none {
     tab.type(css("input"), step)
   } else if step == "tap along" {
-    for knock in ears.last_music() {
-      ears.wait_until(knock.at + 200)
+    for knock in last_music() {
+      wait_until(knock.at + 200)
       tab.press("f")
     }
 
@@ -98,12 +101,12 @@ fn take_step(tab: BrowserTab, step: Str) {
 data Outcome { heard: List<Text>, caption: Text, screen: Text, later: Text }
 
 fn outcome_of(steps: Str, saved: Str, is_full: Bool) -> Outcome {
-  tab = ears.open_game("/?route=42")
+  tab = open_game("/?route=42")
   tab.store(:local, "settings", saved)
   tab.set_storage_full(is_full)
   said = Speaker.say.calls.size
   for step in steps.split(',') { take_step(tab, step) }
-  (heard, caption, screen) = (ears.said_since(said), tab.texts(css("#caption"))[0], tab.screen())
+  (heard, caption, screen) = (said_since(said), tab.texts(css("#caption"))[0], tab.screen())
   for key in ["m", "m"] { tab.press(key) }
   outcome = Outcome { heard, caption, screen, later: tab.screen() }
   tab.close()

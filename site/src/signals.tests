@@ -2,7 +2,9 @@
 import test_tabs { BrowserTab, css, role }
 import ./audio/speaker { Speaker }
 import ./audio/voices { Voice }
-import ./ears { FakeSpeaker, cart_strikes, echo, gap_by_ear, last_signal, listen_until, open_game }
+import ./ears {
+  FakeSpeaker, cart_strikes, echo, gap_by_ear, last_signal, listen_until, music_time, open_game,
+}
 
 with test_tabs, Speaker = FakeSpeaker()
 
@@ -72,5 +74,5 @@ test "a paused phrase starts again from the signal that the last one earned" {
   for key in ["escape", "space"] { tab.press(key) }
   expect last_signal() == signal
   expect cart_strikes().map(it => it.pitch) == sixth.map(it => it.pitch)
-  expect cart_strikes()[0].at > ears.music_time()
+  expect cart_strikes()[0].at > music_time()
 }
