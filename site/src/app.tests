@@ -1,8 +1,9 @@
 import test_tabs { css }
 import ./ears {
-  FakeSpeaker, cart_strikes, echo, last_music, last_played, last_said, listen_until, music_time,
-  open_game, wait_until,
+  FakeSpeaker, cart_strikes, last_music, last_played, last_said, listen_until, music_time,
+  wait_until,
 }
+import ./player { caption, echo, open_game }
 
 test "the cart can be caught by ear alone" with test_tabs, Speaker = FakeSpeaker() {
   set_time_limit(120s)
@@ -47,9 +48,9 @@ test "the cart can be caught on one speaker, with only the pitch to tell the fee
     echo(tab, is_mono: true)
   }
 
-  expect tab.texts(css("#caption")) == ["Caught it!"]
+  expect caption(tab) == "Caught it!"
   tab.press("escape")
-  expect tab.texts(css("#caption"))[0].starts_with("{steps} of {steps} steps")
+  expect caption(tab).starts_with("{steps} of {steps} steps")
 }
 
 test "steps are judged by when a slow speaker is heard"

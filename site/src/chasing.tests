@@ -1,8 +1,9 @@
 import test_tabs { css, role }
 import ./ears {
-  FakeSpeaker, cart_strikes, echo, gap_by_ear, last_played, last_said, listen_until, music_time,
-  open_at_haraka, open_game, stall_a_frame, wait_until,
+  FakeSpeaker, cart_strikes, last_played, last_said, listen_until, music_time, sent_so_far,
+  stall_a_frame, wait_until,
 }
+import ./player { echo, open_at_haraka, open_game, saved_delay, steps_due, take_steps }
 
 with test_tabs, Speaker = FakeSpeaker()
 
@@ -106,9 +107,9 @@ test "a pause forgets the phrase's slips and points, and keeps those before it" 
 test "a finger that misses its key doesn't disturb the chase" {
   tab = open_game()
   tab.press("space")
-  heard = (Speaker.hush.calls.size, Speaker.play.calls.size, Speaker.say.calls.size)
+  sent = sent_so_far()
   for key in ["d", "h", "n", "v", "l", "p", "g", "k", "space"] { tab.press(key) }
-  expect (Speaker.hush.calls.size, Speaker.play.calls.size, Speaker.say.calls.size) == heard
+  expect sent_so_far() == sent
   echo(tab)
   expect last_said() == "Gaining."
 }
@@ -130,20 +131,18 @@ test "no stall changes what a phrase earns, at any pace, however late in its win
   tab = open_game()
   tab.click(pace)
   tab.press("space")
-  (strikes, gap) = (cart_strikes(), gap_by_ear())
-  for strike in strikes {
-    pressed = strike.at + gap + window_ms
-    if pressed - 250 >= music_time() {
-      wait_until(pressed - 250)
+  steps = steps_due(lag: window_ms)
+  for step in steps {
+    if step.at - 250 >= music_time() {
+      wait_until(step.at - 250)
       stall_a_frame(stall_ms)
     }
 
-    wait_until(pressed)
-    tab.press(if strike.pan < 0 { "f" } else { "j" })
+    take_steps(tab, [step])
   }
 
   listen_until(music_time() + 500)
-  expect last_said() == "Gaining." and tab.texts(css("#score")) == ["{10 * strikes.size}"]
+  expect last_said() == "Gaining." and tab.texts(css("#score")) == ["{10 * steps.size}"]
 }
 
 test "each phrase's count of steps can be read without a mouse" {
@@ -163,12 +162,12 @@ test "each phrase's count of steps can be read without a mouse" {
 test "another tab's pace waits for the first screen, and changes no paused chase or its rehearsal" {
   tab = open_at_haraka()
   tab.press("space")
-  echo(tab, lag: 70)
+  echo(tab, lag: saved_delay)
   tab.press("escape")
   open_game().click("Mbio")
   tab.press("space")
   expect cart_strikes()[1].at - cart_strikes()[0].at == 280
-  echo(tab, lag: 70)
+  echo(tab, lag: saved_delay)
   expect last_said() == "Closer! One bar." and tab.texts(css("#score")) == ["280"]
   for key in ["escape", "r", "space"] { tab.press(key) }
   expect tab.is_visible("Stop") and cart_strikes()[1].at - cart_strikes()[0].at == 280

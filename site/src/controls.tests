@@ -1,5 +1,6 @@
 import test_tabs { css, role }
-import ./ears { FakeSpeaker, cart_strikes, last_played, last_said, open_game }
+import ./ears { FakeSpeaker, cart_strikes, last_played, last_said }
+import ./player { open_game, press_all }
 
 with test_tabs, Speaker = FakeSpeaker()
 
@@ -141,7 +142,7 @@ test "each screen has its own row of options, in which only the switches can be 
   )
 
   tab = open_game()
-  for key in keys.split(' ') { tab.press(key) }
+  press_all(tab, keys)
   options = labels.split_text(", ").list()
   expect tab.count(css("footer button")) == options.size
   for i, label in options {

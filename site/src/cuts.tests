@@ -2,24 +2,19 @@
 import test_tabs { BrowserTab, css }
 import ./audio/speaker { Speaker }
 import ./ears {
-  FakeSpeaker, SoundCard, cart_strikes, echo, gap_by_ear, is_told, last_music, last_said,
-  last_signal, let_pass, listen_until, music_time, open_at_haraka, tap_along, wait_until,
+  FakeSpeaker, SoundCard, cart_strikes, last_music, last_said, last_signal, let_pass, listen_until,
+  music_time, wait_until,
 }
+import ./player { echo, is_told, open_at_haraka, saved_delay, steps_due, take_steps, tap_along }
 
 with test_tabs, Speaker, SoundCard = FakeSpeaker()
 
-const saved_delay = 70
 const chase_cut = "The sound stopped. Space takes this phrase again, and Escape gives up."
 const check_cut = "The sound stopped, so nothing has changed. Space tries again."
 
 // Takes each step of the latest phrase that's due by `time`.
 fn run_until(tab: BrowserTab, time: Int) {
-  lag = gap_by_ear() + saved_delay
-  for strike in cart_strikes().filter(it => it.at + lag <= time) {
-    wait_until(strike.at + lag)
-    tab.press(if strike.pan < 0 { "f" } else { "j" })
-  }
-
+  take_steps(tab, steps_due(lag: saved_delay).filter(it => it.at <= time))
   wait_until(time)
 }
 
@@ -28,7 +23,7 @@ test "a cut pauses the chase until Space, which takes the whole phrase again" {
   tab.press("space")
   echo(tab, lag: saved_delay)
   second = cart_strikes()
-  run_until(tab, second[1].at + gap_by_ear() + saved_delay)
+  run_until(tab, steps_due(lag: saved_delay)[1].at)
   expect tab.texts(css("#score")) == ["180"]
   hushes = Speaker.hush.calls.size
   SoundCard.cut()
@@ -139,11 +134,7 @@ test "a cut ends the sound check, drops the rest of its knocks and keeps the old
   length_ms = each(10, 1000)
   tab = open_at_haraka()
   for key in ["d", "space"] { tab.press(key) }
-  for knock in last_music()[..knocks_heard] {
-    wait_until(knock.at + 200)
-    tab.press("f")
-  }
-
+  tap_along(tab, last_music()[..knocks_heard])
   hushes = Speaker.hush.calls.size
   SoundCard.cut()
   let_pass(length_ms)

@@ -1,7 +1,6 @@
-// A speaker that tests can listen to, and a player who knows nothing but what it has played.
-import test_tabs { BrowserTab, open_tab, role, wait }
+// A speaker that tests can listen to, and its clock.
+import test_tabs { wait }
 import ./audio/note { Note }
-import ./audio/pitches { pitch_heard }
 import ./audio/speaker { Speaker }
 import ./audio/voices { Voice }
 import ./rules/hearing { Clocks }
@@ -68,19 +67,6 @@ pub FakeSpeaker is SoundCard {
   }
 }
 
-pub fn open_game(address: Str = "/?route=7") -> BrowserTab {
-  tab = open_tab(address)
-  tab.set_frame_rate(4)
-  tab
-}
-
-// Route 42, with a saved delay of 70 ms. The lights are out, which makes a test quicker.
-pub fn open_at_haraka() -> BrowserTab {
-  tab = open_game("/?route=42")
-  tab.store(:local, "settings", `{"pace": "run", "extra_delay": 70, "is_dark": true}`)
-  tab
-}
-
 pub fn music_time() -> Int {
   Speaker.clocks()?.sent else panic("the speaker has no clock")
 }
@@ -105,15 +91,22 @@ pub fn stall_a_frame(ms: Int) {
   wait(250ms)
 }
 
+// How many calls of each kind the speaker has had.
+pub data Sent { hushes: Int = 0, plays: Int = 0, says: Int = 0 }
+
+pub fn sent_so_far() -> Sent {
+  Sent {
+    hushes: Speaker.hush.calls.size,
+    plays: Speaker.play.calls.size,
+    says: Speaker.say.calls.size,
+  }
+}
+
+pub fn is_speaker_muted() -> Bool { Speaker.set_muted.calls.last()?.args.is_muted else false }
 pub fn last_said() -> Text { Speaker.say.calls.last()?.args.words else "" }
 
 pub fn said_since(count: Int) -> List<Text> {
   Speaker.say.calls[count..].map(call => call.args.words)
-}
-
-// Whether these were the guide's last words, and are the caption.
-pub fn is_told(tab: BrowserTab, words: Str) -> Bool {
-  last_said() == words and tab.texts(role(:status)) == [words]
 }
 
 pub fn last_played() -> List<Note> { Speaker.play.calls.last()?.args.notes else [] }
@@ -145,42 +138,4 @@ pub fn gap_by_ear() -> Int {
   rings = music.filter(note => note.voice == :bell)
   is_flutter = rings.size > 1 and rings[1].at - rings[0].at < 100
   if is_flutter { beat } else { 4 * beat * rings.size }
-}
-
-// On one speaker a knock has no side. It's for the left foot if it's within a fourth of the lowest.
-fn lefts_by_pitch(strikes: [Note]) -> List<Bool> {
-  heard = strikes.map(note => pitch_heard(note.voice) + note.pitch - note.voice.root)
-  lowest = heard.min() else panic("the cart is silent")
-  heard.map(pitch => pitch <= lowest + 5)
-}
-
-// Echoes the cart's latest phrase, apart from its last `misses` steps, and waits for the verdict.
-// Each tap comes `lag` milliseconds later than the music was sent.
-pub fn echo(
-  tab: BrowserTab,
-  misses: Int = 0,
-  lag: Int = 0,
-  left: Str = "f",
-  right: Str = "j",
-  is_mono: Bool = false,
-) {
-  strikes = cart_strikes()
-  gap = gap_by_ear()
-  lefts = if is_mono { lefts_by_pitch(strikes) } else { strikes.map(note => note.pan < 0) }
-  for i, strike in strikes {
-    wait_until(strike.at + gap + lag)
-    if i < strikes.size - misses {
-      tab.press(if lefts[i] { left } else { right })
-    }
-  }
-
-  listen_until(music_time() + 500)
-}
-
-// Taps `lag` milliseconds after each of these knocks of a sound check.
-pub fn tap_along(tab: BrowserTab, knocks: [Note], lag: Int = 200) {
-  for knock in knocks {
-    wait_until(knock.at + lag)
-    tab.press("f")
-  }
 }

@@ -2,9 +2,8 @@
 import test_tabs { BrowserTab, css, role }
 import ./audio/speaker { Speaker }
 import ./commands
-import ./ears {
-  FakeSpeaker, cart_strikes, is_told, last_music, last_said, open_at_haraka, said_since,
-}
+import ./ears { FakeSpeaker, cart_strikes, last_music, last_said, said_since }
+import ./player { caption, is_told, open_at_haraka, press_all }
 import ./rules/route
 import ./stage { Stage }
 import ./thumbs
@@ -218,12 +217,10 @@ fn Form.fill(self, typed: Str, is_muted: Bool, browser: Str) -> BrowserTab {
     "settings",
     "\{\"extra_delay\": 70, \"is_dark\": true, \"is_muted\": {is_muted}}",
   )
-  for key in @keys.split(' ') { tab.press(key) }
+  press_all(tab, @keys)
   tab.type(@field, typed)
   tab
 }
-
-fn caption(tab: BrowserTab) -> Text { tab.texts(css("#caption")).join("") }
 
 test "whichever button leaves a field, it does what it would after Enter, and no refusal is lost" {
   form = Form.all[each(0..Form.all.size)]

@@ -1,8 +1,6 @@
 import test_tabs
-import ./ears {
-  FakeSpeaker, cart_strikes, echo, is_told, last_music, last_said, listen_until, music_time,
-  open_at_haraka, open_game, tap_along,
-}
+import ./ears { FakeSpeaker, cart_strikes, last_music, last_said, listen_until, music_time }
+import ./player { echo, is_told, open_at_haraka, open_game, tap_along }
 
 with test_tabs, Speaker = FakeSpeaker(latency: 40)
 

@@ -1,7 +1,8 @@
 // Whoever has pressed Mute finds it in the same place, to bring the sound back.
 import test_tabs { BoundingBox, BrowserTab, css, wait }
 import ./audio/speaker { Speaker }
-import ./ears { FakeSpeaker, is_told, last_said, let_pass }
+import ./ears { FakeSpeaker, last_said, let_pass }
+import ./player { is_told }
 import ./thumbs { Device, desktop, devices, open_on, places_of, sideways, spot_in, upright }
 
 with test_tabs, Speaker = FakeSpeaker()

@@ -1,7 +1,11 @@
 import test_tabs { BrowserTab, css, role }
 import ./ears {
-  FakeSpeaker, cart_strikes, echo, from_zero, is_told, last_music, last_played, last_said, let_pass,
-  listen_until, music_time, open_at_haraka, open_game, wait_until,
+  FakeSpeaker, Sent, cart_strikes, from_zero, is_speaker_muted, last_music, last_played, last_said,
+  let_pass, listen_until, music_time, sent_so_far, wait_until,
+}
+import ./player {
+  after_keys, caption, echo, is_told, open_at_haraka, open_game, press_all, saved_delay,
+  shows_muted, tap_along,
 }
 import ./rules/route
 
@@ -9,53 +13,42 @@ with test_tabs, Speaker = FakeSpeaker()
 
 const muted_caption = "Muted. M brings the sound back."
 const refusal = "That needs the sound. M brings it back."
-const saved_delay = 70
-
-fn press_all(tab: BrowserTab, keys: [Str]) {
-  for key in keys { tab.press(key) }
-}
-
-fn after_keys(keys: [Str]) -> BrowserTab {
-  tab = open_at_haraka()
-  press_all(tab, keys)
-  tab
-}
-
-fn caption(tab: BrowserTab) -> Text { tab.texts(css("#caption")).join("") }
-fn is_speaker_muted() -> Bool { Speaker.set_muted.calls.last()?.args.is_muted else false }
-fn sent_so_far() -> (Int, Int) { (Speaker.play.calls.size, Speaker.say.calls.size) }
-fn shows_muted(tab: BrowserTab) -> Bool { tab.attribute(css(".mute"), "aria-pressed") == "true" }
 
 fn has_just_muted(tab: BrowserTab) -> Bool {
   is_speaker_muted() and shows_muted(tab) and caption(tab) == muted_caption
 }
 
 test "M silences the feet and the guide, and what was muted isn't played afterward" {
-  tab = after_keys(["m"])
+  tab = after_keys("m")
   expect has_just_muted(tab)
-  press_all(tab, ["f", "j", "p"])
-  expect caption(tab).starts_with("Mbio.") and sent_so_far() == (0, 0)
+  press_all(tab, "f j p")
+  expect caption(tab).starts_with("Mbio.") and sent_so_far() == Sent { hushes: 1 }
   tab.press("m")
-  expect is_told(tab, "Sound on.") and not is_speaker_muted() and sent_so_far() == (0, 1)
+  expect is_told(tab, "Sound on.")
+    and not is_speaker_muted()
+    and sent_so_far() == Sent { hushes: 1, says: 1 }
   tab.press("f")
-  expect last_played().map(it => it.pitch) == [55] and sent_so_far() == (1, 1)
+  expect last_played().map(it => it.pitch) == [55]
+    and sent_so_far() == Sent { hushes: 1, plays: 1, says: 1 }
 }
 
 test "the help lists M, which stops its reading and leaves it open" {
-  tab = after_keys(["h"])
+  tab = after_keys("h")
   expect last_said().contains("M: Mute.") and tab.has_text(css("dialog dl"), "Mute")
   tab.key_down("m")
   tab.key_repeat("m")
   tab.key_up("m")
   expect has_just_muted(tab) and tab.count(role(:dialog)) == 1
-  press_all(tab, ["m", "p", "f"])
+  press_all(tab, "m p f")
   expect last_said() == "Sound on." and tab.count(role(:dialog)) == 1
-  press_all(tab, ["m", "escape"])
-  expect has_just_muted(tab) and tab.count(role(:dialog)) == 0 and sent_so_far() == (0, 2)
+  press_all(tab, "m escape")
+  expect has_just_muted(tab)
+    and tab.count(role(:dialog)) == 0
+    and sent_so_far() == Sent { hushes: 2, says: 2 }
 }
 
 test "the sound comes back without the spoken guide, if that was off" {
-  tab = after_keys(["v", "m", "m", "f"])
+  tab = after_keys("v m m f")
   expect caption(tab) == "Sound on." and last_said() == "Spoken guide off."
   expect last_played().map(it => it.pitch) == [55] and not is_speaker_muted()
   tab.press("v")
@@ -64,14 +57,14 @@ test "the sound comes back without the spoken guide, if that was off" {
 
 test "a muted unison runs on to its results, and the score is kept" {
   set_time_limit(120s)
-  tab = after_keys(["space"])
+  tab = after_keys("space")
   for _ in 0..14 { echo(tab, lag: saved_delay) }
   listen_until(last_music()[0].at + 2000)
-  (sent, hushes) = (sent_so_far(), Speaker.hush.calls.size)
-  press_all(tab, ["m", "f"])
+  sent = sent_so_far()
+  press_all(tab, "m f")
 
   // Its notes aren't dropped, so M would bring back the rest of it.
-  expect has_just_muted(tab) and Speaker.hush.calls.size == hushes
+  expect has_just_muted(tab) and sent_so_far() == sent
   listen_until(music_time() + 15_000)
   expect caption(tab).starts_with("112 of 112 steps, for 11,480 points.") and sent_so_far() == sent
   tab.press("space")
@@ -81,11 +74,11 @@ test "a muted unison runs on to its results, and the score is kept" {
 }
 
 test "muting a pause changes nothing of the chase that carries on" {
-  tab = after_keys(["space"])
+  tab = after_keys("space")
   echo(tab, lag: saved_delay)
-  press_all(tab, ["escape", "space"])
+  press_all(tab, "escape space")
   unmuted = from_zero(last_music())
-  press_all(tab, ["escape", "m", "m", "space"])
+  press_all(tab, "escape m m space")
   expect from_zero(last_music()) == unmuted and not is_speaker_muted()
   expect is_told(tab, "Two bars behind. Listen.") and tab.texts(css("#score")) == ["140"]
   echo(tab, lag: saved_delay)
@@ -93,11 +86,12 @@ test "muting a pause changes nothing of the chase that carries on" {
 }
 
 test "a muted rehearsal is captioned, and gives an ordinary try once the sound is back" {
-  tab = after_keys(["r", "m"])
+  tab = after_keys("r m")
   expect has_just_muted(tab)
   tab.press("up")
-  expect caption(tab) == "Phrase 2, Moi Avenue, two bars behind." and sent_so_far() == (0, 1)
-  press_all(tab, ["m", "space"])
+  expect caption(tab) == "Phrase 2, Moi Avenue, two bars behind."
+    and sent_so_far() == Sent { hushes: 1, says: 1 }
+  press_all(tab, "m space")
   expect cart_strikes().map(it => it.pitch)
     == route.compose(42, :run).phrases[1].hits.map(it => it.pitch)
   echo(tab, lag: saved_delay)
@@ -127,7 +121,7 @@ test "muting is remembered, and older settings are kept and aren't muted" {
 }
 
 test "M only types in a field, and counts once however long it's held" {
-  (keys, field) = each((["l"][..], "Route"), (["d"][..], "Extra milliseconds"))
+  (keys, field) = each(("l", "Route"), ("d", "Extra milliseconds"))
   tab = after_keys(keys)
   tab.press_in(field, "m")
   expect tab.value(field).has('m') and Speaker.set_muted.calls.is_empty()
@@ -139,28 +133,28 @@ test "M only types in a field, and counts once however long it's held" {
 }
 
 test "another tab follows the setting, and only the one that was pressed speaks" {
-  first = after_keys(["r"])
+  first = after_keys("r")
   second = open_game()
   second.press("m")
   expect has_just_muted(first) and has_just_muted(second) and Speaker.set_muted.calls.size == 2
   first.press("m")
   expect caption(first) == "Sound on." and caption(second) == "Sound on."
-  expect Speaker.set_muted.calls.size == 4 and sent_so_far() == (0, 2)
+  expect Speaker.set_muted.calls.size == 4 and sent_so_far() == Sent { hushes: 2, says: 2 }
 }
 
 test "M works when nothing can be saved" {
   tab = open_at_haraka()
   tab.set_storage_full(true)
-  press_all(tab, ["m", "f"])
+  press_all(tab, "m f")
   expect caption(tab) == "{muted_caption} This device won't keep your settings or scores."
-  expect is_speaker_muted() and shows_muted(tab) and sent_so_far() == (0, 0)
+  expect is_speaker_muted() and shows_muted(tab) and sent_so_far() == Sent { hushes: 1 }
   tab.press("m")
   expect last_said() == "Sound on." and not is_speaker_muted()
 }
 
 test "every screen has a button that does what M does" {
   keys = each("l", "space", "space escape", "d", "r", "r space", "r s", "r d")
-  tab = after_keys(keys.split(' ').list())
+  tab = after_keys(keys)
   expect not shows_muted(tab)
   tab.click("Mute")
   expect has_just_muted(tab)
@@ -188,26 +182,27 @@ fn mute(tab: BrowserTab, is_from_outside: Bool) {
 
 test "muting pauses a chase at no cost, and the whole phrase is sounded before it's owed" {
   set_time_limit(120s)
-  tab = after_keys(["space"])
+  tab = after_keys("space")
   echo(tab, lag: saved_delay)
   second = cart_strikes()
 
   // In the cue, among the cart's knocks, and among the runner's steps.
   wait_until(second[1].at + each(-1000, 0, 4480 + saved_delay))
   tab.press("f")
-  (sent, hushes) = (sent_so_far(), Speaker.hush.calls.size)
+  sent = sent_so_far()
   is_from_outside = each(false, true)
   mute(tab, is_from_outside)
-  expect has_just_muted(tab) and Speaker.hush.calls.size == hushes + 1
+  hushed = Sent { ..sent, hushes: sent.hushes + 1 }
+  expect has_just_muted(tab) and sent_so_far() == hushed
   if is_from_outside { let_pass(2000) }
   expect tab.is_visible("Carry on")
   tab.press("space")
   listen_until(music_time() + 20_000)
-  expect caption(tab) == refusal and sent_so_far() == sent
+  expect caption(tab) == refusal and sent_so_far() == hushed
 
   tab.press("m")
   listen_until(music_time() + 20_000)
-  expect is_told(tab, "Sound on.") and Speaker.play.calls.size == sent.0
+  expect is_told(tab, "Sound on.") and Speaker.play.calls.size == sent.plays
   tab.press("space")
   expect cart_strikes().map(it => it.pitch) == second.map(it => it.pitch)
   expect last_music().all(it => it.at > music_time()) and tab.texts(css("#score")) == ["140"]
@@ -216,29 +211,25 @@ test "muting pauses a chase at no cost, and the whole phrase is sounded before i
 }
 
 test "muting stops a try unjudged" {
-  tab = after_keys(["r", "space"])
+  tab = after_keys("r space")
   listen_until(cart_strikes()[2].at)
   sent = sent_so_far()
   mute(tab, is_from_outside: each(false, true))
   listen_until(music_time() + 20_000)
-  expect has_just_muted(tab) and tab.is_visible("Try it") and sent_so_far() == sent
+  expect has_just_muted(tab) and tab.is_visible("Try it")
+  expect sent_so_far() == Sent { ..sent, hushes: sent.hushes + 1 }
 }
 
 test "muting ends a sound check, and keeps the old delay" {
-  tab = after_keys(each(["d", "space"][..], ["r", "d", "space"][..]))
-  for knock in last_music()[..11] {
-    wait_until(knock.at + 200)
-    tab.press("f")
-  }
-
+  tab = after_keys(each("d space", "r d space"))
+  tap_along(tab, last_music()[..11])
   mute(tab, is_from_outside: each(false, true))
   listen_until(music_time() + 5000)
   expect has_just_muted(tab) and tab.value("Extra milliseconds") == "70"
 }
 
 test "no chase, try or sound check starts while the game is muted" {
-  (keys, button) =
-    each((["l"][..], "Run after it"), (["r"][..], "Try it"), (["d"][..], "Measure it"))
+  (keys, button) = each(("l", "Run after it"), ("r", "Try it"), ("d", "Measure it"))
   tab = after_keys(keys)
   tab.press("m")
   sent = sent_so_far()
@@ -249,19 +240,19 @@ test "no chase, try or sound check starts while the game is muted" {
 }
 
 test "a showing goes on in silence, and keeps its notes for when the sound comes back" {
-  tab = after_keys(each(["r", "s", "m"][..], ["r", "m", "s"][..]))
-  (sent, hushes) = (sent_so_far(), Speaker.hush.calls.size)
+  tab = after_keys(each("r s m", "r m s"))
+  sent = sent_so_far()
   listen_until(music_time() + 6000)
-  expect is_speaker_muted() and tab.is_visible("Stop") and sent.0 == 2
+  expect is_speaker_muted() and tab.is_visible("Stop") and sent.plays == 2
   tab.press("m")
   expect not is_speaker_muted() and tab.is_visible("Stop")
   listen_until(music_time() + 8000)
   expect is_told(tab, "Space tries it.")
-  expect Speaker.play.calls.size == 2 and Speaker.hush.calls.size == hushes
+  expect Speaker.play.calls.size == 2 and Speaker.hush.calls.size == sent.hushes
 }
 
 test "a footstep that's ringing is dropped" {
-  tab = after_keys(["f", "m"])
+  tab = after_keys("f m")
   expect has_just_muted(tab) and Speaker.hush.calls.size == 1
 }
 
@@ -282,7 +273,7 @@ test "whatever is pressed, a muted game is silent, and M changes nothing else th
   moves: [Move; 12],
 ) {
   set_time_limit(120s)
-  tab = after_keys(["v", "v"])
+  tab = after_keys("v v")
   var is_muted = false
   for move in [Move.mute] + moves[..6] + [Move.mute] + moves[6..] {
     (sent, saved) = (sent_so_far(), tab.stored(:local, "settings") else "")
@@ -295,7 +286,7 @@ test "whatever is pressed, a muted game is silent, and M changes nothing else th
     }
 
     expect shows_muted(tab) == is_muted and is_speaker_muted() == is_muted
-    if is_muted { expect Speaker.say.calls.size == sent.1 }
-    if is_muted and move != :show { expect Speaker.play.calls.size == sent.0 }
+    if is_muted { expect Speaker.say.calls.size == sent.says }
+    if is_muted and move != :show { expect Speaker.play.calls.size == sent.plays }
   }
 }

@@ -1,29 +1,22 @@
 // What becomes of the steps that are still coming when a chase, a try or a showing stops.
 import test_tabs { BrowserTab, css, wait }
-import ./audio/note { Note }
 import ./audio/speaker { Speaker }
-import ./ears {
-  FakeSpeaker, SoundCard, cart_strikes, echo, is_told, last_said, let_pass, music_time,
-  open_at_haraka,
-}
+import ./ears { FakeSpeaker, SoundCard, last_said, let_pass, music_time }
+import ./player { Tap, caption, echo, is_told, open_at_haraka, press_all, saved_delay, steps_due }
 import ./thumbs { Device, Spot, desktop, open_on, places_of, sideways, spot_in, upright }
 
 with test_tabs, Speaker, SoundCard = FakeSpeaker()
 
-const saved_delay = 70
 const beat_ms = 560
-const two_bars_ms = 4480
 
 fn spots_on_pads(tab: BrowserTab, down: F64 = 0.5) -> List<Spot> {
   tab.bounding_boxes(css(".pad")).map(box => spot_in(box, down))
 }
 
-// Answers each of these knocks from two bars behind, and `late_ms` more.
-fn step_on(tab: BrowserTab, device: Device, pads: [Spot], strikes: [Note], late_ms: Int = 0) {
-  for strike in strikes {
-    due = strike.at + two_bars_ms + saved_delay + late_ms
-    let_pass(due - music_time())
-    device.press_at(tab, pads[if strike.pan < 0 { 0 } else { 1 }])
+fn step_on(tab: BrowserTab, device: Device, pads: [Spot], steps: [Tap]) {
+  for step in steps {
+    let_pass(step.at - music_time())
+    device.press_at(tab, pads[if step.is_left { 0 } else { 1 }])
   }
 }
 
@@ -47,10 +40,10 @@ test "the steps that follow a cut leave the chase paused" {
   tab = open_on(device)
   for key in ["l", "space"] { tab.press(key) }
   echo(tab, lag: saved_delay)
-  (pads, strikes) = (spots_on_pads(tab, down), cart_strikes())
-  step_on(tab, device, pads, strikes[..2])
+  (pads, steps) = (spots_on_pads(tab, down), steps_due(lag: saved_delay))
+  step_on(tab, device, pads, steps[..2])
   cut_briefly()
-  step_on(tab, device, pads, strikes[2..])
+  step_on(tab, device, pads, steps[2..])
   expect is_told(tab, "The sound stopped. Space takes this phrase again, and Escape gives up.")
   expect_pads_for(tab, 2000, then: "Carry on")
   tab.tap("Carry on")
@@ -63,7 +56,7 @@ test "a late echo leaves the try's verdict, marks and phrase alone" {
   tab = open_on(device)
   for button in ["Rehearse", "Try it"] { tab.tap(button) }
   said = Speaker.say.calls.size
-  step_on(tab, device, spots_on_pads(tab), cart_strikes(), late_ms: beats_late * beat_ms)
+  step_on(tab, device, spots_on_pads(tab), steps_due(lag: saved_delay + beats_late * beat_ms))
   expect_pads_for(tab, 2000, then: "Try it")
   expect is_told(tab, "Stumbled. You missed step 1.") and Speaker.say.calls.size == said + 1
   expect tab.texts(css(".charted strong")) == ["Two bars", "Phrase 1"]
@@ -86,7 +79,7 @@ test "tapping along with the unison, and for five seconds more, leaves the resul
   }
 
   expect_pads_for(tab, 2000, then: "Run again")
-  expect tab.texts(css("#caption"))[0].starts_with("112 of 112 steps, for 11,480 points.")
+  expect caption(tab).starts_with("112 of 112 steps, for 11,480 points.")
 }
 
 test "the keys don't wait for the pads, and nor do the buttons after Stop or Pause" {
@@ -147,9 +140,9 @@ test "however the play stops unasked, the pads are feet until two seconds after 
 ) with Speaker, SoundCard = FakeSpeaker(speed: 30) {
   set_time_limit(120s)
   tab = open_at_haraka()
-  for key in play.keys.split(' ') { tab.press(key) }
+  press_all(tab, play.keys)
   button = stop_unasked(tab, play, stop)
-  caption = tab.texts(css("#caption"))
+  told = caption(tab)
   for touch in touches {
     wait(Duration.from_ms(touch.after_ms))
     played = Speaker.play.calls.size
@@ -163,13 +156,13 @@ test "however the play stops unasked, the pads are feet until two seconds after 
   }
 
   expect_pads_for(tab, 2000, then: button)
-  expect tab.texts(css("#caption")) == caption
+  expect caption(tab) == told
 }
 
 test "pads that aren't touched go two seconds after the stop, whatever the keys do meanwhile" {
   play = each(Play.chase, Play.a_try, Play.showing)
   tab = open_at_haraka()
-  for key in play.keys.split(' ') { tab.press(key) }
+  press_all(tab, play.keys)
   tab.click("Left foot")
   let_pass(1500)
   button = stop_unasked(tab, play, :leaving)
@@ -184,7 +177,7 @@ test "a stop doesn't move the pads, in any window"
   set_time_limit(120s)
   (play, stop) = each((Play.chase, Stop.cut), (:chase, :music_ends), (:a_try, :music_ends))
   tab = open_on(each(upright, desktop))
-  for key in "l {play.keys}".split(' ') { tab.press(key) }
+  press_all(tab, "l {play.keys}")
   places = places_of(tab, css(".pad"))
   _ = stop_unasked(tab, play, stop)
   expect places_of(tab, css(".pad")) == places

@@ -2,13 +2,16 @@ import test_tabs { BrowserTab, css }
 import ./audio/note { Note }
 import ./audio/voices { Voice }
 import ./ears {
-  FakeSpeaker, cart_strikes, echo, from_zero, gap_by_ear, is_told, last_music, last_played,
-  last_said, listen_until, music_time, open_at_haraka, stall_a_frame, wait_until,
+  FakeSpeaker, Sent, cart_strikes, from_zero, gap_by_ear, last_music, last_played, last_said,
+  listen_until, music_time, sent_so_far, stall_a_frame, wait_until,
+}
+import ./player {
+  Tap, after_keys, caption, echo, is_told, open_at_haraka, saved_delay, steps_due, take_steps,
+  tap_along,
 }
 
 with test_tabs, Speaker = FakeSpeaker()
 
-const saved_delay = 70
 const three_cups: List<(Voice, Int)> = [(:cups, 77), (:cups, 84), (:cups, 89)]
 const single_cup: List<(Voice, Int)> = [(:cups, 77)]
 const falling_flute: List<(Voice, Int)> = [(:flute, 68), (:flute, 63), (:flute, 60), (:flute, 56)]
@@ -18,39 +21,26 @@ const rehearsal_keys = "Space tries it, and S shows you. Up and down change the 
   + "gap. D is the delay, V the guide and L the lights. Escape goes back."
 
 // A key, and its time from the first step's.
-type Tap = (Text, Int)
+type Keystroke = (Text, Int)
 
-const first_phrase: List<Tap> = [
+const first_phrase: List<Keystroke> = [
   ("f", 0), ("f", 280), ("j", 560), ("j", 1120), ("j", 2240), ("j", 3080), ("f", 3360),
 ]
 
-fn after_keys(keys: [Str]) -> BrowserTab {
-  tab = open_at_haraka()
-  for key in keys { tab.press(key) }
-  tab
-}
-
 // Makes these taps in the try that has just begun, and waits out the runner's two bars.
-fn play(tab: BrowserTab, taps: [Tap], lag: Int = 0) {
+fn play(tab: BrowserTab, taps: [Keystroke], lag: Int = 0) {
   pulse = last_music().filter(note => note.voice == :shaker)
-  first = cart_strikes()[0].at + gap_by_ear() + saved_delay
-  for (key, time) in taps.sorted_by(tap => tap.1) {
-    wait_until(first + time + lag)
-    tab.press(key)
-  }
-
+  first = steps_due(lag: saved_delay)[0].at
+  steps = taps.map(((key, time)) => Tap { at: first + time + lag, is_left: key == "f" })
+  take_steps(tab, steps.sorted_by(step => step.at))
   wait_until(first + 16 * (pulse[1].at - pulse[0].at))
   listen_until(music_time() + 250)
 }
 
 fn verdict_signal() -> List<(Voice, Int)> { last_played().map(note => (note.voice, note.pitch)) }
 
-fn heard_so_far() -> (Int, Int, Int) {
-  (Speaker.hush.calls.size, Speaker.play.calls.size, Speaker.say.calls.size)
-}
-
 test "a try sounds like the chase's phrase, and no verdict moves the gap or scores" {
-  tab = after_keys(["space"])
+  tab = after_keys("space")
   in_chase = from_zero(last_music())
   for key in ["escape", "escape"] { tab.press(key) }
   saved = tab.stored(:local, "settings")
@@ -65,16 +55,16 @@ test "a try sounds like the chase's phrase, and no verdict moves the gap or scor
     expect last_played()[0].at >= two_bars_end
   }
 
-  heard = heard_so_far()
+  sent = sent_so_far()
   listen_until(music_time() + 60_000)
-  expect heard_so_far() == heard and tab.stored(:local, "settings") == saved
+  expect sent_so_far() == sent and tab.stored(:local, "settings") == saved
   tab.press("escape")
   expect is_told(tab, "Back at the Tusks. Press Space to run.") and tab.count(css(".best")) == 0
 }
 
 test "a verdict has its signal, and names the earliest slip" {
   steps = first_phrase
-  tries: List<(List<Tap>, List<(Voice, Int)>, Text)> = [
+  tries: List<(List<Keystroke>, List<(Voice, Int)>, Text)> = [
     (steps[..2] + steps[3..], three_cups, "Strong. You missed step 3."),
     (steps[..2] + [("j", 710)] + steps[3..], three_cups, "Strong. Step 3 was late."),
     (steps[..2] + [("j", 410)] + steps[3..], three_cups, "Strong. Step 3 was early."),
@@ -88,7 +78,7 @@ test "a verdict has its signal, and names the earliest slip" {
     ([], falling_flute, "Stumbled. No steps. Tap F for low notes, and J for high."),
   ]
 
-  tab = after_keys(["r"])
+  tab = after_keys("r")
   for (taps, signal, told) in tries {
     tab.press("space")
     play(tab, taps)
@@ -97,7 +87,7 @@ test "a verdict has its signal, and names the earliest slip" {
 }
 
 test "at Pole pole, either foot is clean" {
-  tab = after_keys(["p", "p", "r", "space"])
+  tab = after_keys("p p r space")
   strikes = cart_strikes()
   expect strikes.any(it => it.pan > 0) and gap_by_ear() == 5120
   play(tab, strikes.map(it => ("f", it.at - strikes[0].at)))
@@ -105,7 +95,7 @@ test "at Pole pole, either foot is clean" {
 }
 
 test "the right rhythm at the wrong time is told by how much" {
-  tab = after_keys(["r"])
+  tab = after_keys("r")
   for (lag, told) in [
     (45, "Strong. Clean."),
     (46, "Strong. Right rhythm, but 50 milliseconds late. {try_d}"),
@@ -124,7 +114,7 @@ test "the right rhythm at the wrong time is told by how much" {
 }
 
 test "the phrase and the gap wrap round, and are named" {
-  tab = after_keys(["r"])
+  tab = after_keys("r")
   for (key, told) in [
     ("down", "Phrase 16, The Old Port, two bars behind."),
     ("g", "Phrase 16, The Old Port, one bar behind."),
@@ -140,13 +130,12 @@ test "the phrase and the gap wrap round, and are named" {
 }
 
 test "a showing is a try with a faultless echo, which no tap changes and no verdict follows" {
-  tab = after_keys(["r", "down", "g", "g", "space"])
+  tab = after_keys("r down g g space")
   (tried, strikes, zero) = (from_zero(last_music()), cart_strikes(), last_music()[0].at)
   var own_steps = List<Note>()
-  for strike in strikes {
-    wait_until(strike.at + 560 + saved_delay)
-    tab.press(if strike.pan < 0 { "f" } else { "j" })
-    at = strike.at + 560 - zero
+  for step in steps_due(lag: saved_delay) {
+    take_steps(tab, [step])
+    at = step.at - saved_delay - zero
     own_steps.append(last_played().map(note => Note { ..note, at }))
   }
 
@@ -158,18 +147,18 @@ test "a showing is a try with a faultless echo, which no tap changes and no verd
   expect from_zero(music) == tried
   expect steps == own_steps.map(note => Note { ..note, at: note.at + music[0].at })
 
-  heard = heard_so_far()
+  sent = sent_so_far()
   wait_until(steps[0].at + saved_delay)
   for key in ["f", "j", "f", "g", "up", "s", "d", "space"] { tab.press(key) }
   tab.click("Left foot")
   listen_until(steps[0].at + 4000)
-  expect heard_so_far() == heard and tab.count(css(".flash")) == 0
+  expect sent_so_far() == sent and tab.count(css(".flash")) == 0
   listen_until(music_time() + 1000)
-  expect is_told(tab, "Space tries it.") and heard_so_far() == (heard.0, heard.1, heard.2 + 1)
+  expect is_told(tab, "Space tries it.") and sent_so_far() == Sent { ..sent, says: sent.says + 1 }
 }
 
 test "Escape or leaving the window stops a showing" {
-  tab = after_keys(["r", "s"])
+  tab = after_keys("r s")
   listen_until(music_time() + 6000)
   hushes = Speaker.hush.calls.size
   if each(true, false) { tab.press("escape") } else { tab.hide() }
@@ -177,7 +166,7 @@ test "Escape or leaving the window stops a showing" {
 }
 
 test "a browser that can't make sound says so, and starts no try or showing" {
-  tab = after_keys(["r"])
+  tab = after_keys("r")
   Speaker.clocks.answer_next(none)
   tab.press(each("space", "s"))
   expect is_told(tab, "This browser can't make sound, and the game needs it.")
@@ -185,15 +174,11 @@ test "a browser that can't make sound says so, and starts no try or showing" {
 }
 
 test "only the feet, Escape and M act in a try, and stopping it gives no verdict" {
-  tab = after_keys(["r", "space"])
-  heard = heard_so_far()
+  tab = after_keys("r space")
+  sent = sent_so_far()
   for key in ["g", "up", "down", "s", "d", "r", "v", "l", "space"] { tab.press(key) }
-  expect heard_so_far() == heard
-  for strike in cart_strikes()[..2] {
-    wait_until(strike.at + 4480 + saved_delay)
-    tab.press("f")
-  }
-
+  expect sent_so_far() == sent
+  take_steps(tab, steps_due(lag: saved_delay)[..2])
   if each(true, false) {
     tab.press("escape")
   } else {
@@ -203,15 +188,16 @@ test "only the feet, Escape and M act in a try, and stopping it gives no verdict
 
   listen_until(music_time() + 20_000)
   expect is_told(tab, "Stopped. Space tries again.")
-  expect heard_so_far() == (heard.0 + 1, heard.1 + 2, heard.2 + 1)
+  expect sent_so_far()
+    == Sent { hushes: sent.hushes + 1, plays: sent.plays + 2, says: sent.says + 1 }
   tab.press("space")
   play(tab, first_phrase)
   expect is_told(tab, "Strong. Clean.")
 }
 
 test "a tap that's made while a frame is held up still reaches the coach" {
-  tab = after_keys(["r", "space"])
-  last = cart_strikes()[6].at + 4480 + saved_delay
+  tab = after_keys("r space")
+  last = steps_due(lag: saved_delay)[6].at
   wait_until(last + 500)
   stall_a_frame(60_000)
   tab.press("f")
@@ -220,7 +206,7 @@ test "a tap that's made while a frame is held up still reaches the coach" {
 }
 
 test "the coach points to a slow speaker, and D mends that without leaving the phrase" {
-  tab = after_keys(["r", "up", "space"])
+  tab = after_keys("r up space")
   echo(tab, lag: 270)
   listen_until(music_time() + 500)
   expect is_told(tab, "Stumbled. Right rhythm, but 200 milliseconds late. {try_d}")
@@ -239,12 +225,8 @@ test "the coach points to a slow speaker, and D mends that without leaving the p
 
 test "the delay can be measured from a rehearsal, and going back ends the sound check" {
   (knocks, delay) = each((12, "200"), (4, "70"))
-  tab = after_keys(["r", "down", "g", "d", "space"])
-  for knock in last_music()[..knocks] {
-    wait_until(knock.at + 200)
-    tab.press("f")
-  }
-
+  tab = after_keys("r down g d space")
+  tap_along(tab, last_music()[..knocks])
   listen_until(music_time() + 1000)
   hushes = Speaker.hush.calls.size
   tab.press("escape")
@@ -260,16 +242,16 @@ test "the delay can be measured from a rehearsal, and going back ends the sound 
 }
 
 test "the guide and the lights work between tries, and the caption carries on" {
-  tab = after_keys(["r", "l"])
+  tab = after_keys("r l")
   expect is_told(tab, "Lights on.") and tab.count(css(".scene")) == 1
   for key in ["v", "space"] { tab.press(key) }
   play(tab, first_phrase)
-  expect last_said() == "Spoken guide off." and tab.texts(css("#caption")) == ["Strong. Clean."]
+  expect last_said() == "Spoken guide off." and caption(tab) == "Strong. Clean."
 }
 
 test "R takes a paused chase's worst phrase, and the next chase is none the worse" {
   set_time_limit(120s)
-  tab = after_keys(["space"])
+  tab = after_keys("space")
   opening = from_zero(last_music())
   for misses in [0, 0, 2, 3, 3] { echo(tab, misses, lag: saved_delay) }
   for key in ["escape", "r"] { tab.press(key) }
@@ -300,7 +282,7 @@ test "R takes a paused chase's worst phrase, and the next chase is none the wors
 
 test "a runner who never taps is pointed to R, which takes their worst phrase from the results" {
   set_time_limit(120s)
-  tab = after_keys(["space"])
+  tab = after_keys("space")
   var said = List<Text>()
   for _ in 0..16 {
     echo(tab, misses: 99, lag: saved_delay)
@@ -324,13 +306,13 @@ test "a runner who never taps is pointed to R, which takes their worst phrase fr
 }
 
 test "with no phrase judged, a pause leads to the first" {
-  tab = after_keys(["space", "escape"])
+  tab = after_keys("space escape")
   tab.click("Rehearse")
   expect last_said().starts_with("Phrase 1, Moi Avenue, two bars behind.")
 }
 
 test "a route that's just been typed is the one that's rehearsed" {
-  tab = after_keys([])
+  tab = open_at_haraka()
   tab.type("Route", "77")
   tab.click("Rehearse")
   tab.press("space")
@@ -341,7 +323,7 @@ test "a route that's just been typed is the one that's rehearsed" {
 fn chart(tab: BrowserTab) -> Text { tab.texts(css(".chart .step, .chart .stray")).join("") }
 
 test "the picture has the phrase's street and steps, and follows a change" {
-  tab = after_keys(["l", "r"])
+  tab = after_keys("l r")
   expect chart(tab) == "FFJJJJF" and tab.texts(css(".chart .number")).join("") == "1234567"
   expect tab.attribute(css(".chart .step:nth-of-type(3)"), "transform") == "translate(72.0 458)"
   expect tab.is_visible(css(".stage.tusks")) and tab.is_visible("Moi Avenue")
@@ -358,7 +340,7 @@ test "the picture has the phrase's street and steps, and follows a change" {
 
 test "a try's marks stay up until the next try, showing or change" {
   set_time_limit(120s)
-  tab = after_keys(["r", "space"])
+  tab = after_keys("r space")
   play(tab, first_phrase[..1] + [("j", 280), ("f", 1680)] + first_phrase[2..4] + first_phrase[5..])
   for key in ["l", "v", "f", "d", "escape"] { tab.press(key) }
   listen_until(music_time() + 60_000)
@@ -369,8 +351,8 @@ test "a try's marks stay up until the next try, showing or change" {
 }
 
 test "a try that's stopped marks no step as missed" {
-  tab = after_keys(["r", "space"])
-  wait_until(cart_strikes()[0].at + 4480 + saved_delay)
+  tab = after_keys("r space")
+  wait_until(steps_due(lag: saved_delay)[0].at)
   for key in ["f", "escape", "l"] { tab.press(key) }
   expect chart(tab) == "✓FJJJJF"
 }
@@ -389,7 +371,7 @@ fn expect_in_view(tab: BrowserTab, buttons: Int, width: Int, height: Int) {
 test "on a phone, every command has a button in view, even under the longest captions" {
   set_time_limit(120s)
   (width, height) = each((390, 700), (320, 568), (375, 553), (667, 320))
-  tab = after_keys(["l"])
+  tab = after_keys("l")
   tab.resize(width, height)
   tab.tap("Rehearse")
   expect_in_view(tab, 10, width, height)

@@ -1,10 +1,8 @@
 // What the player is told when the device won't save.
 import test_tabs { BrowserTab, css }
 import ./audio/speaker { Speaker }
-import ./ears {
-  FakeSpeaker, echo, gap_by_ear, is_told, last_music, let_pass, open_at_haraka, open_game,
-  said_since, wait_until,
-}
+import ./ears { FakeSpeaker, gap_by_ear, last_music, let_pass, said_since }
+import ./player { caption, echo, is_told, open_at_haraka, open_game, saved_delay, tap_along }
 import ./thumbs { open_on, sideways, upright }
 
 with test_tabs, Speaker = FakeSpeaker()
@@ -36,7 +34,7 @@ test "a score that can't be saved is told at the end of the results, and holds u
   tab.press("p")
   tab.reload()
   tab.press("space")
-  for _ in 0..14 { echo(tab, lag: 70) }
+  for _ in 0..14 { echo(tab, lag: saved_delay) }
   expect is_told(tab, "Caught it!")
   let_pass(15_000)
   expect is_told(
@@ -55,7 +53,7 @@ test "only the first score that can't be saved is told" {
   tab.set_storage_full(true)
   for rest in ["That's your best at this pace. {keys} {warning}", "Your best is 11,480. {keys}"] {
     tab.press("space")
-    for _ in 0..14 { echo(tab, lag: 70) }
+    for _ in 0..14 { echo(tab, lag: saved_delay) }
     let_pass(15_000)
     expect is_told(tab, "112 of 112 steps, for 11,480 points. {rest}")
   }
@@ -69,7 +67,7 @@ test "a refusal, a button's words and the warning are one line, even as the guid
   line = "A route is a whole number from 1 to 9,999. Still route 42. Spoken guide off. {warning}"
   expect is_told(tab, line)
   tab.press("p")
-  expect tab.texts(css("#caption")) == ["Mbio. Flat out, with trickier footwork."]
+  expect caption(tab) == "Mbio. Flat out, with trickier footwork."
   expect said_since(0) == [line]
 }
 
@@ -84,11 +82,7 @@ fn take_step(tab: BrowserTab, step: Str) {
   if step.to_int() is not none {
     tab.type(css("input"), step)
   } else if step == "tap along" {
-    for knock in last_music() {
-      wait_until(knock.at + 200)
-      tab.press("f")
-    }
-
+    tap_along(tab, last_music())
     let_pass(1000)
   } else if step == step.lower_ascii() {
     tab.press(step)
@@ -106,9 +100,9 @@ fn outcome_of(steps: Str, saved: Str, is_full: Bool) -> Outcome {
   tab.set_storage_full(is_full)
   said = Speaker.say.calls.size
   for step in steps.split(',') { take_step(tab, step) }
-  (heard, caption, screen) = (said_since(said), tab.texts(css("#caption"))[0], tab.screen())
+  (heard, told, screen) = (said_since(said), caption(tab), tab.screen())
   for key in ["m", "m"] { tab.press(key) }
-  outcome = Outcome { heard, caption, screen, later: tab.screen() }
+  outcome = Outcome { heard, caption: told, screen, later: tab.screen() }
   tab.close()
   outcome
 }
@@ -140,5 +134,5 @@ test "a lost score is told in the results, if it's the first loss, however the e
   tab.press(in_ending)
   expect not tab.screen().contains(warning)
   tab.press("escape")
-  expect tab.texts(css("#caption"))[0].ends_with(warning) == (earlier == "f")
+  expect caption(tab).ends_with(warning) == (earlier == "f")
 }

@@ -2,9 +2,8 @@
 import test_tabs { BrowserTab, css, role }
 import ./audio/speaker { Speaker }
 import ./audio/voices { Voice }
-import ./ears {
-  FakeSpeaker, cart_strikes, echo, gap_by_ear, last_signal, listen_until, music_time, open_game,
-}
+import ./ears { FakeSpeaker, cart_strikes, gap_by_ear, last_signal, listen_until, music_time }
+import ./player { caption, echo, open_game }
 
 with test_tabs, Speaker = FakeSpeaker()
 
