@@ -3,7 +3,8 @@ import ./ears {
   FakeSpeaker, cart_strikes, last_music, last_played, last_said, listen_until, music_time,
   wait_until,
 }
-import ./player { caption, echo, open_game }
+import ./expected { haraka_two_bars_ms }
+import ./player { caption, echo, open_game, press_all }
 
 test "the cart can be caught by ear alone" with test_tabs, Speaker = FakeSpeaker() {
   set_time_limit(120s)
@@ -41,7 +42,7 @@ test "the cart can be caught on one speaker, with only the pitch to tell the fee
     with test_tabs, Speaker = FakeSpeaker() {
   set_time_limit(120s)
   tab = open_game()
-  for key in ["l", "v", "p", "p", "space"] { tab.press(key) }
+  press_all(tab, "l v p p space")
   var steps = 0
   for _ in 0..14 {
     steps += cart_strikes().size
@@ -91,7 +92,7 @@ test "a step appears under the cart as it sounds, and slides to the runner"
     expect tab.attribute(css(".footing + .step"), "transform") == "translate({x.to_fixed(1)} 495)"
   }
 
-  wait_until(sounded + 4480)
+  wait_until(sounded + haraka_two_bars_ms)
   tab.press("f")
   letters = cart_strikes()[1..].map(it => if it.pan < 0 { "F" } else { "J" })
   expect tab.texts(css(".step")).join("") == "✓{letters.join("")}"
@@ -137,7 +138,7 @@ test "a runner who stops loses the cart, keeps their best, and can run again"
 test "reloading in the middle of a chase goes back to the menu" with test_tabs {
   set_time_limit(120s)
   tab = open_game()
-  for key in ["space", "f", "escape", "space"] { tab.press(key) }
+  press_all(tab, "space f escape space")
   expect tab.is_visible("Left foot")
   tab.reload()
   expect tab.is_visible("Run after it")

@@ -3,12 +3,10 @@ import ./ears {
   FakeSpeaker, cart_strikes, last_played, last_said, listen_until, music_time, sent_so_far,
   stall_a_frame, wait_until,
 }
-import ./player { echo, open_at_haraka, open_game, saved_delay, steps_due, take_steps }
+import ./expected { pole_pole_two_bars_ms }
+import ./player { echo, open_at_haraka, open_game, press_all, saved_delay, steps_due, take_steps }
 
 with test_tabs, Speaker = FakeSpeaker()
-
-// At the gentle pace.
-const two_bars_ms = 5120
 
 test "the figures and the columns follow the chase" {
   tab = open_game()
@@ -35,7 +33,7 @@ test "a pad is a foot, which plays the cart's note back and says how it landed" 
   listen_until(strikes[0].at)
   expect tab.texts(css("#turn")) == ["Listen"]
   for i, (off_ms, remark) in [(-80, "A touch early"), (10, "Spot on"), (80, "A touch late")] {
-    wait_until(strikes[i].at + two_bars_ms + off_ms)
+    wait_until(strikes[i].at + pole_pole_two_bars_ms + off_ms)
     tab.click("Right foot")
     expect tab.has_text(css(".pad.right"), remark)
     expect last_played().any(it => it.voice == :marimba and it.pitch == strikes[i].pitch)
@@ -95,10 +93,10 @@ test "a pause forgets the phrase's slips and points, and keeps those before it" 
   tab.press("space")
   steps = cart_strikes().size
   echo(tab)
-  wait_until(cart_strikes()[0].at + two_bars_ms)
+  wait_until(cart_strikes()[0].at + pole_pole_two_bars_ms)
   for _ in 0..4 { tab.press("f") }
   expect tab.texts(css("#score")) == ["{20 * steps + 20}"]
-  for key in ["escape", "space"] { tab.press(key) }
+  press_all(tab, "escape space")
   expect tab.texts(css("#score")) == ["{20 * steps}"]
   echo(tab)
   expect last_said() == "Closer! One bar."
@@ -108,7 +106,7 @@ test "a finger that misses its key doesn't disturb the chase" {
   tab = open_game()
   tab.press("space")
   sent = sent_so_far()
-  for key in ["d", "h", "n", "v", "l", "p", "g", "k", "space"] { tab.press(key) }
+  press_all(tab, "d h n v l p g k space")
   expect sent_so_far() == sent
   echo(tab)
   expect last_said() == "Gaining."
@@ -118,7 +116,7 @@ test "a step that's taken while a frame is held up still counts" {
   tab = open_game()
   tab.press("space")
   last = cart_strikes().last() else panic("the cart is silent")
-  wait_until(last.at + two_bars_ms - 250)
+  wait_until(last.at + pole_pole_two_bars_ms - 250)
   stall_a_frame(700)
   tab.press("f")
   expect tab.texts(css("#score")) == ["20"]
@@ -169,7 +167,7 @@ test "another tab's pace waits for the first screen, and changes no paused chase
   expect cart_strikes()[1].at - cart_strikes()[0].at == 280
   echo(tab, lag: saved_delay)
   expect last_said() == "Closer! One bar." and tab.texts(css("#score")) == ["280"]
-  for key in ["escape", "r", "space"] { tab.press(key) }
+  press_all(tab, "escape r space")
   expect tab.is_visible("Stop") and cart_strikes()[1].at - cart_strikes()[0].at == 280
   for _ in 0..2 { tab.press("escape") }
   expect tab.texts(css(".paces [aria-pressed=true] strong")) == ["Mbio"]

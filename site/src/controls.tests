@@ -103,7 +103,7 @@ test "choices still work when nothing can be saved" {
 
 test "the guide and the lights answer aloud, both ways" {
   tab = open_game()
-  for key in ["l", "l", "v", "v"] { tab.press(key) }
+  press_all(tab, "l l v v")
   expect Speaker.say.calls.map(call => call.args.words)
     == ["Lights out.", "Lights on.", "Spoken guide off.", "Spoken guide on."]
 }

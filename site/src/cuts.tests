@@ -5,11 +5,14 @@ import ./ears {
   FakeSpeaker, SoundCard, cart_strikes, last_music, last_said, last_signal, let_pass, listen_until,
   music_time, wait_until,
 }
-import ./player { echo, is_told, open_at_haraka, saved_delay, steps_due, take_steps, tap_along }
+import ./expected { chase_cut, going_back, three_cups }
+import ./player {
+  after_keys, echo, is_told, open_at_haraka, press_all, saved_delay, steps_due, take_steps,
+  tap_along,
+}
 
 with test_tabs, Speaker, SoundCard = FakeSpeaker()
 
-const chase_cut = "The sound stopped. Space takes this phrase again, and Escape gives up."
 const check_cut = "The sound stopped, so nothing has changed. Space tries again."
 
 // Takes each step of the latest phrase that's due by `time`.
@@ -37,7 +40,7 @@ test "a cut pauses the chase until Space, which takes the whole phrase again" {
 
   tab.press("space")
   expect is_told(tab, "Two bars behind. Listen.") and tab.texts(css("#score")) == ["140"]
-  expect last_signal() == [(:cups, 77), (:cups, 84), (:cups, 89)]
+  expect last_signal() == three_cups
   expect last_music().count(it => it.voice == :bell) == 2
   expect cart_strikes().map(it => it.pitch) == second.map(it => it.pitch)
   echo(tab, lag: saved_delay)
@@ -59,9 +62,7 @@ test "no cut costs a slip or any ground, whenever it comes and however short it 
   first = cart_strikes()
   run_until(tab, music_time() + into_ms)
   SoundCard.cut()
-  if is_drumming {
-    for key in ["f", "j", "f"] { tab.press(key) }
-  }
+  if is_drumming { press_all(tab, "f j f") }
 
   let_pass(length_ms)
   SoundCard.restore()
@@ -111,7 +112,7 @@ test "sound that hasn't started three seconds after Space is a cut, each time" {
   }
 
   tab.press("escape")
-  expect is_told(tab, "Back at the Tusks. Press Space to run.")
+  expect is_told(tab, going_back)
 }
 
 test "a cut during the unison skips to the results, and the best score is kept" {
@@ -132,8 +133,7 @@ test "a cut during the unison skips to the results, and the best score is kept" 
 test "a cut ends the sound check, drops the rest of its knocks and keeps the old delay" {
   knocks_heard = each(1, 10, 12)
   length_ms = each(10, 1000)
-  tab = open_at_haraka()
-  for key in ["d", "space"] { tab.press(key) }
+  tab = after_keys("d space")
   tap_along(tab, last_music()[..knocks_heard])
   hushes = Speaker.hush.calls.size
   SoundCard.cut()
@@ -146,8 +146,7 @@ test "a cut ends the sound check, drops the rest of its knocks and keeps the old
 }
 
 test "a cut in a rehearsal's sound check leaves the way back to the phrase" {
-  tab = open_at_haraka()
-  for key in ["r", "up", "g", "d", "space"] { tab.press(key) }
+  tab = after_keys("r up g d space")
   tap_along(tab, last_music()[..10])
   SoundCard.cut()
   let_pass(250)
@@ -162,8 +161,7 @@ test "a cut stops a try unjudged, whether or not it's reported, and the next sta
   // The last of these is after a chase's verdict, and just before a try's.
   into_ms = each(1000, 9500, 13_500)
   is_reported = each(true, false)
-  tab = open_at_haraka()
-  for key in ["r", "space"] { tab.press(key) }
+  tab = after_keys("r space")
   run_until(tab, music_time() + into_ms)
   (hushes, plays) = (Speaker.hush.calls.size, Speaker.play.calls.size)
   if is_reported { SoundCard.cut() } else { SoundCard.freeze() }
@@ -182,8 +180,7 @@ test "a cut stops a try unjudged, whether or not it's reported, and the next sta
 }
 
 test "a cut stops a showing" {
-  tab = open_at_haraka()
-  for key in ["r", "s"] { tab.press(key) }
+  tab = after_keys("r s")
   let_pass(6000)
   SoundCard.cut()
   let_pass(250)

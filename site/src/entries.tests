@@ -3,6 +3,7 @@ import test_tabs { BrowserTab, css, role }
 import ./audio/speaker { Speaker }
 import ./commands
 import ./ears { FakeSpeaker, cart_strikes, last_music, last_said, said_since }
+import ./expected { going_back, route_refused, sound_needed }
 import ./player { caption, is_told, open_at_haraka, press_all }
 import ./rules/route
 import ./stage { Stage }
@@ -10,12 +11,9 @@ import ./thumbs
 
 with test_tabs, Speaker = FakeSpeaker()
 
-const route_refused = "A route is a whole number from 1 to 9,999. Still route 42."
-
 const delay_refused =
   "The delay is a whole number from minus 100 to 500. Still allowing for 70 milliseconds."
 
-const going_back = "Back at the Tusks. Press Space to run."
 const delay_field = "Extra milliseconds"
 
 // Leaves the field by a key or a button, and gives all that's said. The last of it is the caption.
@@ -281,7 +279,7 @@ test "in a muted game, a refused route is captioned first, and the need for soun
   tab = open_at_haraka()
   tab.press("m")
   tab.type("Route", "10000")
-  for told in [route_refused, "That needs the sound. M brings it back."] {
+  for told in [route_refused, sound_needed] {
     tab.click("Run after it")
     expect caption(tab) == told and tab.is_visible("Run after it")
   }

@@ -1,6 +1,7 @@
 import test_tabs
 import ./ears { FakeSpeaker, cart_strikes, last_music, last_said, listen_until, music_time }
-import ./player { echo, is_told, open_at_haraka, open_game, tap_along }
+import ./expected { pole_pole_two_bars_ms }
+import ./player { after_keys, echo, is_told, open_game, press_all, tap_along }
 
 with test_tabs, Speaker = FakeSpeaker(latency: 40)
 
@@ -52,7 +53,7 @@ test "with the longest delay, the verdict still waits for the last step" {
   // This is when the next phrase's last step is heard to be due. Without the delay it would be
   // over.
   last = cart_strikes().last() else panic("the cart is silent")
-  listen_until(last.at + 5120 + 500)
+  listen_until(last.at + pole_pole_two_bars_ms + 500)
   expect last_said() == "Gaining."
 }
 
@@ -60,13 +61,12 @@ test "a typed delay is kept when Escape goes back" {
   tab = open_game()
   tab.press("d")
   tab.type("Extra milliseconds", "200")
-  for key in ["escape", "d"] { tab.press(key) }
+  press_all(tab, "escape d")
   expect tab.value("Extra milliseconds") == "200"
 }
 
 test "a sound check goes on when the window loses the focus" with Speaker = FakeSpeaker() {
-  tab = open_at_haraka()
-  for key in ["d", "space"] { tab.press(key) }
+  tab = after_keys("d space")
   knocks = last_music()
   tap_along(tab, knocks[..2])
   tab.hide()

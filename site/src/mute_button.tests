@@ -2,7 +2,7 @@
 import test_tabs { BoundingBox, BrowserTab, css, wait }
 import ./audio/speaker { Speaker }
 import ./ears { FakeSpeaker, last_said, let_pass }
-import ./player { is_told }
+import ./player { is_told, press_all }
 import ./thumbs { Device, desktop, devices, open_on, places_of, sideways, spot_in, upright }
 
 with test_tabs, Speaker = FakeSpeaker()
@@ -67,9 +67,9 @@ test "Mute keeps its place when a muted ending or showing runs out, in any windo
     with Speaker = FakeSpeaker(speed: 10) {
   set_time_limit(120s)
   tab = open_on(each(upright, desktop))
-  for key in ["l", "space"] { tab.press(key) }
+  press_all(tab, "l space")
   while last_said() != "It's over the edge!" { wait(250ms) }
   expect_mute_to_stay_until(tab, "Run again")
-  for key in ["r", "s"] { tab.press(key) }
+  press_all(tab, "r s")
   expect_mute_to_stay_until(tab, "Try it")
 }

@@ -3,6 +3,7 @@ import ./ears {
   FakeSpeaker, Sent, cart_strikes, from_zero, is_speaker_muted, last_music, last_played, last_said,
   let_pass, listen_until, music_time, sent_so_far, wait_until,
 }
+import ./expected { haraka_two_bars_ms, muted_caption, sound_needed }
 import ./player {
   after_keys, caption, echo, is_told, open_at_haraka, open_game, press_all, saved_delay,
   shows_muted, tap_along,
@@ -10,9 +11,6 @@ import ./player {
 import ./rules/route
 
 with test_tabs, Speaker = FakeSpeaker()
-
-const muted_caption = "Muted. M brings the sound back."
-const refusal = "That needs the sound. M brings it back."
 
 fn has_just_muted(tab: BrowserTab) -> Bool {
   is_speaker_muted() and shows_muted(tab) and caption(tab) == muted_caption
@@ -68,7 +66,7 @@ test "a muted unison runs on to its results, and the score is kept" {
   listen_until(music_time() + 15_000)
   expect caption(tab).starts_with("112 of 112 steps, for 11,480 points.") and sent_so_far() == sent
   tab.press("space")
-  expect caption(tab) == refusal and tab.is_visible("Run again") and shows_muted(tab)
+  expect caption(tab) == sound_needed and tab.is_visible("Run again") and shows_muted(tab)
   tab.reload()
   expect tab.texts(css(".best")) == ["Best 11,480"] and tab.has_text("Haraka", "Best")
 }
@@ -187,7 +185,7 @@ test "muting pauses a chase at no cost, and the whole phrase is sounded before i
   second = cart_strikes()
 
   // In the cue, among the cart's knocks, and among the runner's steps.
-  wait_until(second[1].at + each(-1000, 0, 4480 + saved_delay))
+  wait_until(second[1].at + each(-1000, 0, haraka_two_bars_ms + saved_delay))
   tab.press("f")
   sent = sent_so_far()
   is_from_outside = each(false, true)
@@ -198,7 +196,7 @@ test "muting pauses a chase at no cost, and the whole phrase is sounded before i
   expect tab.is_visible("Carry on")
   tab.press("space")
   listen_until(music_time() + 20_000)
-  expect caption(tab) == refusal and sent_so_far() == hushed
+  expect caption(tab) == sound_needed and sent_so_far() == hushed
 
   tab.press("m")
   listen_until(music_time() + 20_000)
@@ -235,7 +233,7 @@ test "no chase, try or sound check starts while the game is muted" {
   sent = sent_so_far()
   if each(true, false) { tab.press("space") } else { tab.click(button) }
   listen_until(music_time() + 20_000)
-  expect caption(tab) == refusal and tab.is_visible(button)
+  expect caption(tab) == sound_needed and tab.is_visible(button)
   expect is_speaker_muted() and sent_so_far() == sent
 }
 

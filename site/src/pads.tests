@@ -2,12 +2,13 @@
 import test_tabs { BrowserTab, css, wait }
 import ./audio/speaker { Speaker }
 import ./ears { FakeSpeaker, SoundCard, last_said, let_pass, music_time }
-import ./player { Tap, caption, echo, is_told, open_at_haraka, press_all, saved_delay, steps_due }
+import ./expected { chase_cut, haraka_beat_ms }
+import ./player {
+  Tap, after_keys, caption, echo, is_told, open_at_haraka, press_all, saved_delay, steps_due,
+}
 import ./thumbs { Device, Spot, desktop, open_on, places_of, sideways, spot_in, upright }
 
 with test_tabs, Speaker, SoundCard = FakeSpeaker()
-
-const beat_ms = 560
 
 fn spots_on_pads(tab: BrowserTab, down: F64 = 0.5) -> List<Spot> {
   tab.bounding_boxes(css(".pad")).map(box => spot_in(box, down))
@@ -38,13 +39,13 @@ test "the steps that follow a cut leave the chase paused" {
   set_time_limit(120s)
   (device, down) = each((upright, 0.5), (upright, 0.75), (sideways, 0.5))
   tab = open_on(device)
-  for key in ["l", "space"] { tab.press(key) }
+  press_all(tab, "l space")
   echo(tab, lag: saved_delay)
   (pads, steps) = (spots_on_pads(tab, down), steps_due(lag: saved_delay))
   step_on(tab, device, pads, steps[..2])
   cut_briefly()
   step_on(tab, device, pads, steps[2..])
-  expect is_told(tab, "The sound stopped. Space takes this phrase again, and Escape gives up.")
+  expect is_told(tab, chase_cut)
   expect_pads_for(tab, 2000, then: "Carry on")
   tab.tap("Carry on")
   expect is_told(tab, "Two bars behind. Listen.") and tab.texts(css("#score")) == ["140"]
@@ -56,7 +57,12 @@ test "a late echo leaves the try's verdict, marks and phrase alone" {
   tab = open_on(device)
   for button in ["Rehearse", "Try it"] { tab.tap(button) }
   said = Speaker.say.calls.size
-  step_on(tab, device, spots_on_pads(tab), steps_due(lag: saved_delay + beats_late * beat_ms))
+  step_on(
+    tab,
+    device,
+    spots_on_pads(tab),
+    steps_due(lag: saved_delay + beats_late * haraka_beat_ms),
+  )
   expect_pads_for(tab, 2000, then: "Try it")
   expect is_told(tab, "Stumbled. You missed step 1.") and Speaker.say.calls.size == said + 1
   expect tab.texts(css(".charted strong")) == ["Two bars", "Phrase 1"]
@@ -71,8 +77,8 @@ test "tapping along with the unison, and for five seconds more, leaves the resul
   tab.press("space")
   for _ in 0..14 { echo(tab, lag: saved_delay) }
   var beats = 0, beats_after = 0
-  while beats_after * beat_ms < 5000 {
-    let_pass(beat_ms)
+  while beats_after * haraka_beat_ms < 5000 {
+    let_pass(haraka_beat_ms)
     tab.click(if beats % 2 == 0 { "Left foot" } else { "Right foot" })
     beats += 1
     if last_said() != "Caught it!" { beats_after += 1 }
@@ -83,8 +89,7 @@ test "tapping along with the unison, and for five seconds more, leaves the resul
 }
 
 test "the keys don't wait for the pads, and nor do the buttons after Stop or Pause" {
-  tab = open_at_haraka()
-  for key in ["r", "space"] { tab.press(key) }
+  tab = after_keys("r space")
   echo(tab, lag: saved_delay)
   while last_said() != "Strong. Clean." { wait(50ms) }
   wait(100ms)
@@ -92,7 +97,7 @@ test "the keys don't wait for the pads, and nor do the buttons after Stop or Pau
   expect is_told(tab, "Listen, then echo.")
   tab.click("Stop")
   expect tab.is_visible("Try it")
-  for key in ["escape", "space"] { tab.press(key) }
+  press_all(tab, "escape space")
   wait(1s)
   tab.click("Pause")
   expect tab.is_visible("Carry on")
@@ -139,8 +144,7 @@ test "however the play stops unasked, the pads are feet until two seconds after 
   touches: [Touch; 3],
 ) with Speaker, SoundCard = FakeSpeaker(speed: 30) {
   set_time_limit(120s)
-  tab = open_at_haraka()
-  press_all(tab, play.keys)
+  tab = after_keys(play.keys)
   button = stop_unasked(tab, play, stop)
   told = caption(tab)
   for touch in touches {
@@ -161,13 +165,12 @@ test "however the play stops unasked, the pads are feet until two seconds after 
 
 test "pads that aren't touched go two seconds after the stop, whatever the keys do meanwhile" {
   play = each(Play.chase, Play.a_try, Play.showing)
-  tab = open_at_haraka()
-  press_all(tab, play.keys)
+  tab = after_keys(play.keys)
   tab.click("Left foot")
   let_pass(1500)
   button = stop_unasked(tab, play, :leaving)
   let_pass(1000)
-  for key in ["f", "up", "m", "m", "l"] { tab.press(key) }
+  press_all(tab, "f up m m l")
   expect is_told(tab, "Lights on.")
   expect_pads_for(tab, 1000, then: button)
 }
@@ -185,7 +188,7 @@ test "a stop doesn't move the pads, in any window"
 
 test "the pads wait for both thumbs, even if the device takes one's touch away" {
   tab = open_on(upright)
-  for key in ["l", "space"] { tab.press(key) }
+  press_all(tab, "l space")
   tab.finger_down("Left foot", 20.0, 20.0, finger: 1)
   cut_briefly()
   tab.finger_down("Right foot", 20.0, 20.0, finger: 2)

@@ -5,16 +5,16 @@ import ./ears {
   FakeSpeaker, Sent, cart_strikes, from_zero, gap_by_ear, last_music, last_played, last_said,
   listen_until, music_time, sent_so_far, stall_a_frame, wait_until,
 }
+import ./expected {
+  falling_flute, going_back, haraka_two_bars_ms, pole_pole_two_bars_ms, single_cup, three_cups,
+}
 import ./player {
-  Tap, after_keys, caption, echo, is_told, open_at_haraka, saved_delay, steps_due, take_steps,
-  tap_along,
+  Tap, after_keys, caption, echo, is_told, open_at_haraka, press_all, saved_delay, steps_due,
+  take_steps, tap_along,
 }
 
 with test_tabs, Speaker = FakeSpeaker()
 
-const three_cups: List<(Voice, Int)> = [(:cups, 77), (:cups, 84), (:cups, 89)]
-const single_cup: List<(Voice, Int)> = [(:cups, 77)]
-const falling_flute: List<(Voice, Int)> = [(:flute, 68), (:flute, 63), (:flute, 60), (:flute, 56)]
 const try_d = "If you felt in time, D measures your speaker's delay."
 
 const rehearsal_keys = "Space tries it, and S shows you. Up and down change the phrase, and G the "
@@ -42,14 +42,14 @@ fn verdict_signal() -> List<(Voice, Int)> { last_played().map(note => (note.voic
 test "a try sounds like the chase's phrase, and no verdict moves the gap or scores" {
   tab = after_keys("space")
   in_chase = from_zero(last_music())
-  for key in ["escape", "escape"] { tab.press(key) }
+  press_all(tab, "escape escape")
   saved = tab.stored(:local, "settings")
   tab.press("r")
   expect is_told(tab, "Phrase 1, Moi Avenue, two bars behind. {rehearsal_keys}")
   for _ in 0..3 {
     tab.press("space")
     expect from_zero(last_music()) == in_chase and last_music().count(it => it.voice == :bell) == 2
-    two_bars_end = cart_strikes()[0].at + 2 * 4480
+    two_bars_end = cart_strikes()[0].at + 2 * haraka_two_bars_ms
     play(tab, first_phrase)
     expect is_told(tab, "Strong. Clean.") and verdict_signal() == three_cups
     expect last_played()[0].at >= two_bars_end
@@ -59,7 +59,7 @@ test "a try sounds like the chase's phrase, and no verdict moves the gap or scor
   listen_until(music_time() + 60_000)
   expect sent_so_far() == sent and tab.stored(:local, "settings") == saved
   tab.press("escape")
-  expect is_told(tab, "Back at the Tusks. Press Space to run.") and tab.count(css(".best")) == 0
+  expect is_told(tab, going_back) and tab.count(css(".best")) == 0
 }
 
 test "a verdict has its signal, and names the earliest slip" {
@@ -89,7 +89,7 @@ test "a verdict has its signal, and names the earliest slip" {
 test "at Pole pole, either foot is clean" {
   tab = after_keys("p p r space")
   strikes = cart_strikes()
-  expect strikes.any(it => it.pan > 0) and gap_by_ear() == 5120
+  expect strikes.any(it => it.pan > 0) and gap_by_ear() == pole_pole_two_bars_ms
   play(tab, strikes.map(it => ("f", it.at - strikes[0].at)))
   expect is_told(tab, "Strong. Clean.")
 }
@@ -108,7 +108,7 @@ test "the right rhythm at the wrong time is told by how much" {
     expect is_told(tab, told)
   }
 
-  for key in ["g", "g", "space"] { tab.press(key) }
+  press_all(tab, "g g space")
   play(tab, first_phrase, lag: -560)
   expect is_told(tab, "Stumbled. Right rhythm, but a beat early.")
 }
@@ -142,14 +142,14 @@ test "a showing is a try with a faultless echo, which no tap changes and no verd
   expect strikes.size == 8 and gap_by_ear() == 560 and tried.any(it => it.voice == :horn)
   expect own_steps.count(it => it.voice == :marimba) == 8
 
-  for key in ["escape", "s"] { tab.press(key) }
+  press_all(tab, "escape s")
   [.., music, steps] = Speaker.play.calls.map(call => call.args.notes) else panic("it's silent")
   expect from_zero(music) == tried
   expect steps == own_steps.map(note => Note { ..note, at: note.at + music[0].at })
 
   sent = sent_so_far()
   wait_until(steps[0].at + saved_delay)
-  for key in ["f", "j", "f", "g", "up", "s", "d", "space"] { tab.press(key) }
+  press_all(tab, "f j f g up s d space")
   tab.click("Left foot")
   listen_until(steps[0].at + 4000)
   expect sent_so_far() == sent and tab.count(css(".flash")) == 0
@@ -176,7 +176,7 @@ test "a browser that can't make sound says so, and starts no try or showing" {
 test "only the feet, Escape and M act in a try, and stopping it gives no verdict" {
   tab = after_keys("r space")
   sent = sent_so_far()
-  for key in ["g", "up", "down", "s", "d", "r", "v", "l", "space"] { tab.press(key) }
+  press_all(tab, "g up down s d r v l space")
   expect sent_so_far() == sent
   take_steps(tab, steps_due(lag: saved_delay)[..2])
   if each(true, false) {
@@ -235,16 +235,16 @@ test "the delay can be measured from a rehearsal, and going back ends the sound 
   expect Speaker.hush.calls.size == hushes + 1
 
   // From the first screen, it still goes back there.
-  for key in ["escape", "d"] { tab.press(key) }
+  press_all(tab, "escape d")
   expect tab.value("Extra milliseconds") == delay
   tab.press("escape")
-  expect is_told(tab, "Back at the Tusks. Press Space to run.")
+  expect is_told(tab, going_back)
 }
 
 test "the guide and the lights work between tries, and the caption carries on" {
   tab = after_keys("r l")
   expect is_told(tab, "Lights on.") and tab.count(css(".scene")) == 1
-  for key in ["v", "space"] { tab.press(key) }
+  press_all(tab, "v space")
   play(tab, first_phrase)
   expect last_said() == "Spoken guide off." and caption(tab) == "Strong. Clean."
 }
@@ -254,14 +254,14 @@ test "R takes a paused chase's worst phrase, and the next chase is none the wors
   tab = after_keys("space")
   opening = from_zero(last_music())
   for misses in [0, 0, 2, 3, 3] { echo(tab, misses, lag: saved_delay) }
-  for key in ["escape", "r"] { tab.press(key) }
+  press_all(tab, "escape r")
   expect is_told(tab, "Phrase 4, Digo Road, one bar behind. {rehearsal_keys}")
   if each(false, true) {
     tab.press("space")
     echo(tab, lag: saved_delay)
     listen_until(music_time() + 500)
     expect is_told(tab, "Strong. Clean.")
-    for key in ["g", "up", "s", "escape"] { tab.press(key) }
+    press_all(tab, "g up s escape")
   }
 
   tab.press("escape")
@@ -274,7 +274,7 @@ test "R takes a paused chase's worst phrase, and the next chase is none the wors
   expect last_said().starts_with("112 of 112 steps, for 11,480 points.")
 
   // The first screen forgets the last rehearsal, and the best score outlasts another.
-  for key in ["r", "up", "g", "escape"] { tab.press(key) }
+  press_all(tab, "r up g escape")
   expect tab.texts(css(".best")) == ["Best 11,480"]
   tab.press("r")
   expect last_said().starts_with("Phrase 1, Moi Avenue, two bars behind.")
@@ -327,14 +327,14 @@ test "the picture has the phrase's street and steps, and follows a change" {
   expect chart(tab) == "FFJJJJF" and tab.texts(css(".chart .number")).join("") == "1234567"
   expect tab.attribute(css(".chart .step:nth-of-type(3)"), "transform") == "translate(72.0 458)"
   expect tab.is_visible(css(".stage.tusks")) and tab.is_visible("Moi Avenue")
-  for key in ["down", "g"] { tab.press(key) }
+  press_all(tab, "down g")
   expect tab.is_visible(css(".stage.quay")) and tab.is_visible("The Old Port")
   expect tab.texts(css(".charted strong")) == ["One bar", "Phrase 16"]
   tab.press("space")
   expect chart(tab) == cart_strikes().map(it => if it.pan < 0 { "F" } else { "J" }).join("")
   listen_until(cart_strikes()[0].at + 2240)
   expect tab.texts(css("#turn")) == ["Run!"]
-  for key in ["escape", "l"] { tab.press(key) }
+  press_all(tab, "escape l")
   expect tab.count(css(".chart")) == 0
 }
 
@@ -342,18 +342,18 @@ test "a try's marks stay up until the next try, showing or change" {
   set_time_limit(120s)
   tab = after_keys("r space")
   play(tab, first_phrase[..1] + [("j", 280), ("f", 1680)] + first_phrase[2..4] + first_phrase[5..])
-  for key in ["l", "v", "f", "d", "escape"] { tab.press(key) }
+  press_all(tab, "l v f d escape")
   listen_until(music_time() + 60_000)
   expect chart(tab) == "✓×✓✓–✓✓+"
   expect tab.attribute(css(".chart .stray"), "x") == "216.0"
-  for key in each(["space"][..], ["s"][..], ["g"][..], ["up", "down"][..]) { tab.press(key) }
+  press_all(tab, each("space", "s", "g", "up down"))
   expect chart(tab) == "FFJJJJF"
 }
 
 test "a try that's stopped marks no step as missed" {
   tab = after_keys("r space")
   wait_until(steps_due(lag: saved_delay)[0].at)
-  for key in ["f", "escape", "l"] { tab.press(key) }
+  press_all(tab, "f escape l")
   expect chart(tab) == "✓FJJJJF"
 }
 
@@ -389,5 +389,5 @@ test "on a phone, every command has a button in view, even under the longest cap
     tab.tap(label)
   }
 
-  expect is_told(tab, "Back at the Tusks. Press Space to run.")
+  expect is_told(tab, going_back)
 }

@@ -2,7 +2,10 @@
 import test_tabs { BrowserTab, css }
 import ./audio/speaker { Speaker }
 import ./ears { FakeSpeaker, gap_by_ear, last_music, let_pass, said_since }
-import ./player { caption, echo, is_told, open_at_haraka, open_game, saved_delay, tap_along }
+import ./expected { route_refused }
+import ./player {
+  caption, echo, is_told, open_at_haraka, open_game, press_all, saved_delay, tap_along,
+}
 import ./thumbs { open_on, sideways, upright }
 
 with test_tabs, Speaker = FakeSpeaker()
@@ -64,7 +67,7 @@ test "a refusal, a button's words and the warning are one line, even as the guid
   tab.set_storage_full(true)
   tab.type("Route", "10000")
   tab.click("Spoken guide")
-  line = "A route is a whole number from 1 to 9,999. Still route 42. Spoken guide off. {warning}"
+  line = "{route_refused} Spoken guide off. {warning}"
   expect is_told(tab, line)
   tab.press("p")
   expect caption(tab) == "Mbio. Flat out, with trickier footwork."
@@ -101,7 +104,7 @@ fn outcome_of(steps: Str, saved: Str, is_full: Bool) -> Outcome {
   said = Speaker.say.calls.size
   for step in steps.split(',') { take_step(tab, step) }
   (heard, told, screen) = (said_since(said), caption(tab), tab.screen())
-  for key in ["m", "m"] { tab.press(key) }
+  press_all(tab, "m m")
   outcome = Outcome { heard, caption: told, screen, later: tab.screen() }
   tab.close()
   outcome

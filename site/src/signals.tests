@@ -1,22 +1,15 @@
 // What a player learns between phrases with the spoken guide off.
 import test_tabs { BrowserTab, css, role }
 import ./audio/speaker { Speaker }
-import ./audio/voices { Voice }
 import ./ears { FakeSpeaker, cart_strikes, gap_by_ear, last_signal, listen_until, music_time }
-import ./player { caption, echo, open_game }
+import ./expected { haraka_beat_ms, rising_flute, single_cup, three_cups, trumpet }
+import ./player { caption, echo, open_game, press_all }
 
 with test_tabs, Speaker = FakeSpeaker()
 
-// Route 42 is in F minor, and these tests take it at Haraka.
-const beat_ms = 560
-const single_cup: List<(Voice, Int)> = [(:cups, 77)]
-const three_cups: List<(Voice, Int)> = [(:cups, 77), (:cups, 84), (:cups, 89)]
-const rising_flute: List<(Voice, Int)> = [(:flute, 70), (:flute, 72), (:flute, 75), (:flute, 77)]
-const trumpet: List<(Voice, Int)> = [(:trumpet, 72), (:trumpet, 77)]
-
 fn set_off_unguided() -> BrowserTab {
   tab = open_game("/?route=42")
-  for key in ["p", "v", "space"] { tab.press(key) }
+  press_all(tab, "p v space")
   tab
 }
 
@@ -27,12 +20,12 @@ test "a beat behind, a strong phrase doesn't sound like a ragged one" {
   for _ in 1..=4 { echo(tab) }
   for _ in 5..=7 {
     echo(tab)
-    expect tab.has_text(role(:status), "Stay with it.") and gap_by_ear() == beat_ms
+    expect tab.has_text(role(:status), "Stay with it.") and gap_by_ear() == haraka_beat_ms
     expect last_signal() == trumpet
   }
 
   echo(tab, misses)
-  expect tab.texts(role(:status)) == [caption] and gap_by_ear() == beat_ms
+  expect tab.texts(role(:status)) == [caption] and gap_by_ear() == haraka_beat_ms
   expect last_signal() == signal
   expect tab.texts(css("#lead")) == ["One beat"]
 }
@@ -58,7 +51,7 @@ test "a faultless chase hears nothing but good news" {
 test "a ragged first phrase gets the single cup, and two rings of the bell" {
   tab = set_off_unguided()
   echo(tab, misses: 2)
-  expect last_signal() == single_cup and gap_by_ear() == 8 * beat_ms
+  expect last_signal() == single_cup and gap_by_ear() == 8 * haraka_beat_ms
   expect tab.texts(role(:status)) == ["Ragged."]
 }
 
@@ -70,7 +63,7 @@ test "a paused phrase starts again from the signal that the last one earned" {
   echo(tab, misses)
   sixth = cart_strikes()
   listen_until(sixth[sixth.size / 2].at)
-  for key in ["escape", "space"] { tab.press(key) }
+  press_all(tab, "escape space")
   expect last_signal() == signal
   expect cart_strikes().map(it => it.pitch) == sixth.map(it => it.pitch)
   expect cart_strikes()[0].at > music_time()
