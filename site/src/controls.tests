@@ -94,13 +94,6 @@ test "the help explains the trumpet and the single cup, and reads them out if th
   }
 }
 
-test "choices still work when nothing can be saved" {
-  tab = open_game()
-  tab.set_storage_full(true)
-  tab.press("p")
-  expect tab.texts(css(".paces [aria-pressed=true] strong")) == ["Haraka"]
-}
-
 test "the guide and the lights answer aloud, both ways" {
   tab = open_game()
   press_all(tab, "l l v v")
@@ -114,19 +107,6 @@ test "a browser that can't make sound says so, and starts no chase" {
   tab.press("space")
   expect last_said() == "This browser can't make sound, and the game needs it."
   expect tab.is_visible("Run after it") and Speaker.play.calls.is_empty()
-}
-
-test "however the delay's field is left, a valid delay is kept and any other changes nothing" {
-  (typed, kept) = each(("-100", "-100"), ("500", "500"), ("501", "70"), ("", "70"), ("fish", "70"))
-  way_out = each("enter", "tab", "escape", "Measure it", "Back to the start")
-  tab = open_game()
-  tab.store(:local, "settings", `{"extra_delay": 70}`)
-  tab.press("d")
-  tab.type("Extra milliseconds", typed)
-  if way_out.has(' ') { tab.click(way_out) } else { tab.press(way_out) }
-  tab.reload()
-  tab.press("d")
-  expect tab.value("Extra milliseconds") == kept
 }
 
 test "each screen has its own row of options, in which only the switches can be pressed in" {

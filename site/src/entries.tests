@@ -4,7 +4,7 @@ import ./audio/speaker { Speaker }
 import ./commands
 import ./ears { FakeSpeaker, cart_strikes, last_music, last_said, said_since }
 import ./expected { going_back, route_refused, sound_needed }
-import ./player { caption, is_told, open_at_haraka, press_all }
+import ./player { after_keys, caption, is_told, open_at_haraka, press_all }
 import ./rules/route
 import ./stage { Stage }
 import ./thumbs
@@ -56,11 +56,29 @@ test "a typed delay is refused or confirmed" {
   }
 }
 
-test "Escape answers a typed delay before it goes back" {
-  (typed, answer) = each(("600", delay_refused), ("200", "Allowing for 200 milliseconds."))
-  tab = open_at_haraka()
+test "going back answers a typed delay first, by Escape or by its button, and keeps a valid one" {
+  (typed, answer, kept) = each(
+    ("600", delay_refused, "70"),
+    ("abc", delay_refused, "70"),
+    ("200", "Allowing for 200 milliseconds.", "200"),
+    ("−50", "Allowing for -50 milliseconds.", "-50"),
+  )
+
+  tab = after_keys("d")
+  expect answers(tab, delay_field, typed, each("escape", "Back to the start"))
+    == ["{answer} {going_back}"]
   tab.press("d")
-  expect answers(tab, delay_field, typed, "escape") == ["{answer} {going_back}"]
+  expect tab.value(delay_field) == kept
+}
+
+test "however the delay's field is left, a valid delay is kept and any other changes nothing" {
+  (typed, kept) = each(("-100", "-100"), ("500", "500"), ("501", "70"), ("", "70"), ("fish", "70"))
+  way_out = each("enter", "tab", "escape", "Measure it", "Back to the start")
+  tab = after_keys("d")
+  _ = answers(tab, delay_field, typed, way_out)
+  tab.reload()
+  tab.press("d")
+  expect tab.value(delay_field) == kept
 }
 
 table WayOut | press: Str {
@@ -143,14 +161,6 @@ test "the first and last routes are confirmed, and so is the one that's already 
   }
 }
 
-test "the button for going back answers a typed delay, as Escape does" {
-  (typed, answer) = each(("abc", delay_refused), ("−50", "Allowing for -50 milliseconds."))
-  tab = open_at_haraka()
-  tab.press("d")
-  expect answers(tab, delay_field, typed, each("escape", "Back to the start"))
-    == ["{answer} {going_back}"]
-}
-
 test "a field that's left unedited gets no answer" {
   tab = open_at_haraka()
   for key in ["enter", "tab"] { tab.press_in("Route", key) }
@@ -180,6 +190,15 @@ test "one press runs a good route" {
   tab.type("Route", "77")
   tab.click("Run after it")
   expect is_told(tab, "Listen, then echo. Moi Avenue.")
+  expect cart_strikes().map(it => it.pitch)
+    == route.compose(77, :run).phrases[0].hits.map(it => it.pitch)
+}
+
+test "a route that's just been typed is the one that's rehearsed" {
+  tab = open_at_haraka()
+  tab.type("Route", "77")
+  tab.click("Rehearse")
+  tab.press("space")
   expect cart_strikes().map(it => it.pitch)
     == route.compose(77, :run).phrases[0].hits.map(it => it.pitch)
 }

@@ -1,7 +1,7 @@
 import test_tabs
 import ./ears { FakeSpeaker, cart_strikes, last_music, last_said, listen_until, music_time }
 import ./expected { pole_pole_two_bars_ms }
-import ./player { after_keys, echo, is_told, open_game, press_all, tap_along }
+import ./player { after_keys, echo, is_told, open_game, tap_along }
 
 with test_tabs, Speaker = FakeSpeaker(latency: 40)
 
@@ -55,14 +55,6 @@ test "with the longest delay, the verdict still waits for the last step" {
   last = cart_strikes().last() else panic("the cart is silent")
   listen_until(last.at + pole_pole_two_bars_ms + 500)
   expect last_said() == "Gaining."
-}
-
-test "a typed delay is kept when Escape goes back" {
-  tab = open_game()
-  tab.press("d")
-  tab.type("Extra milliseconds", "200")
-  press_all(tab, "escape d")
-  expect tab.value("Extra milliseconds") == "200"
 }
 
 test "a sound check goes on when the window loses the focus" with Speaker = FakeSpeaker() {

@@ -5,8 +5,7 @@ import ./ears {
 }
 import ./expected { haraka_two_bars_ms, muted_caption, sound_needed }
 import ./player {
-  after_keys, caption, echo, is_told, open_at_haraka, open_game, press_all, saved_delay,
-  shows_muted, tap_along,
+  after_keys, caption, echo, is_told, open_game, press_all, saved_delay, shows_muted, tap_along,
 }
 import ./rules/route
 
@@ -138,16 +137,6 @@ test "another tab follows the setting, and only the one that was pressed speaks"
   first.press("m")
   expect caption(first) == "Sound on." and caption(second) == "Sound on."
   expect Speaker.set_muted.calls.size == 4 and sent_so_far() == Sent { hushes: 2, says: 2 }
-}
-
-test "M works when nothing can be saved" {
-  tab = open_at_haraka()
-  tab.set_storage_full(true)
-  press_all(tab, "m f")
-  expect caption(tab) == "{muted_caption} This device won't keep your settings or scores."
-  expect is_speaker_muted() and shows_muted(tab) and sent_so_far() == Sent { hushes: 1 }
-  tab.press("m")
-  expect last_said() == "Sound on." and not is_speaker_muted()
 }
 
 test "every screen has a button that does what M does" {

@@ -9,8 +9,7 @@ import ./expected {
   falling_flute, going_back, haraka_two_bars_ms, pole_pole_two_bars_ms, single_cup, three_cups,
 }
 import ./player {
-  Tap, after_keys, caption, echo, is_told, open_at_haraka, press_all, saved_delay, steps_due,
-  take_steps, tap_along,
+  Tap, after_keys, caption, echo, is_told, press_all, saved_delay, steps_due, take_steps, tap_along,
 }
 
 with test_tabs, Speaker = FakeSpeaker()
@@ -309,15 +308,6 @@ test "with no phrase judged, a pause leads to the first" {
   tab = after_keys("space escape")
   tab.click("Rehearse")
   expect last_said().starts_with("Phrase 1, Moi Avenue, two bars behind.")
-}
-
-test "a route that's just been typed is the one that's rehearsed" {
-  tab = open_at_haraka()
-  tab.type("Route", "77")
-  tab.click("Rehearse")
-  tab.press("space")
-  expect cart_strikes().map(it => it.pitch)
-    == route.compose(77, :run).phrases[0].hits.map(it => it.pitch)
 }
 
 fn chart(tab: BrowserTab) -> Text { tab.texts(css(".chart .step, .chart .stray")).join("") }

@@ -1,10 +1,13 @@
 // What the player is told when the device won't save.
 import test_tabs { BrowserTab, css }
 import ./audio/speaker { Speaker }
-import ./ears { FakeSpeaker, gap_by_ear, last_music, let_pass, said_since }
-import ./expected { route_refused }
+import ./ears {
+  FakeSpeaker, Sent, gap_by_ear, is_speaker_muted, last_music, last_said, let_pass, said_since,
+  sent_so_far,
+}
+import ./expected { muted_caption, route_refused }
 import ./player {
-  caption, echo, is_told, open_at_haraka, open_game, press_all, saved_delay, tap_along,
+  caption, echo, is_told, open_at_haraka, open_game, press_all, saved_delay, shows_muted, tap_along,
 }
 import ./thumbs { open_on, sideways, upright }
 
@@ -72,6 +75,17 @@ test "a refusal, a button's words and the warning are one line, even as the guid
   tab.press("p")
   expect caption(tab) == "Mbio. Flat out, with trickier footwork."
   expect said_since(0) == [line]
+  expect tab.texts(css(".paces [aria-pressed=true] strong")) == ["Mbio"]
+}
+
+test "M works when nothing can be saved" {
+  tab = open_at_haraka()
+  tab.set_storage_full(true)
+  press_all(tab, "m f")
+  expect caption(tab) == "{muted_caption} {warning}"
+  expect is_speaker_muted() and shows_muted(tab) and sent_so_far() == Sent { hushes: 1 }
+  tab.press("m")
+  expect last_said() == "Sound on." and not is_speaker_muted()
 }
 
 // Each is a way to make the page's first save. A step is a key, a button, or a number to type.
