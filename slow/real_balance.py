@@ -5,29 +5,21 @@
 """
 import json
 import math
-import os
 import pathlib
-import signal
 import sys
 import unittest
 
 HERE = pathlib.Path(__file__).resolve().parent
 sys.dont_write_bytecode = True
 sys.path.insert(0, str(HERE.parent / "test"))
-from chromium import Chromium
+from harness import STUDIO, browser, run_tests
 
-DESK = (HERE.parent / "test/studio.js").read_text() + (HERE / "desk.js").read_text()
+DESK = STUDIO + (HERE / "desk.js").read_text()
 CART = ["stones", "steps", "planks", "coconuts"]
 BAND = ["shaker", "bass_drum", "hand_drum", "oud", "horn"]
 CHASES = [(1, "jog"), (42, "run"), (777, "sprint")]
 TICK_MS = {"jog": 320, "run": 280, "sprint": 240}
 GAP_TICKS = {"Three bars": 24, "Two bars": 16, "One bar": 8, "One beat": 2}
-
-
-def setUpModule():
-    global browser
-    browser = Chromium(os.environ["SITE"])
-    unittest.addModuleCleanup(browser.close)
 
 
 def record(route, pace, is_faultless, voices=None):
@@ -89,7 +81,4 @@ class Balance(unittest.TestCase):
 
 
 if __name__ == "__main__":
-    # If Chromium hangs, ending it fails the tests that are left.
-    signal.signal(signal.SIGALRM, lambda *_: browser.process.kill())
-    signal.alarm(1200)
-    unittest.main()
+    run_tests(seconds=1200)

@@ -1,12 +1,11 @@
 #!/usr/bin/env python3
 """Checks what the built page does with keys that a page test can't press as a browser would."""
-import os
-import signal
 import sys
 import unittest
 
 sys.dont_write_bytecode = True
-from chromium import KEYS, Chromium
+from chromium import KEYS
+from harness import browser, run_tests
 
 # Keeps only the speech that the browser would allow.
 LISTENER = """
@@ -15,12 +14,6 @@ LISTENER = """
     speechSynthesis.speak = utterance => {
         if (navigator.userActivation.hasBeenActive) heard.push(utterance.text)
     }"""
-
-
-def setUpModule():
-    global browser
-    browser = Chromium(os.environ["SITE"])
-    unittest.addModuleCleanup(browser.close)
 
 
 class Welcome(unittest.TestCase):
@@ -114,7 +107,4 @@ class Layouts(unittest.TestCase):
 
 
 if __name__ == "__main__":
-    # If Chromium hangs, ending it fails the tests that are left.
-    signal.signal(signal.SIGALRM, lambda *_: browser.process.kill())
-    signal.alarm(300)
-    unittest.main()
+    run_tests()

@@ -1,32 +1,18 @@
 #!/usr/bin/env python3
 """Checks that nothing comes out of the built page while it's muted, and what does afterward."""
-import os
-import pathlib
-import signal
 import sys
 import unittest
 
 sys.dont_write_bytecode = True
-from chromium import Chromium
+from harness import SPEECH, STUDIO, browser, run_tests
 from recording import Recording
-
-STUDIO = pathlib.Path(__file__).with_name("studio.js").read_text() + """
-    window.tapeSeconds = 9
-    window.speech = []
-    speechSynthesis.cancel = () => speech.push("(cut)")
-    speechSynthesis.speak = utterance => speech.push(utterance.text)"""
-
-
-def setUpModule():
-    global browser
-    browser = Chromium(os.environ["SITE"])
-    unittest.addModuleCleanup(browser.close)
 
 
 def open_game(is_muted=False):
     """Route 42 at Haraka, whose first knock comes 4,600 ms after Space or S."""
     saved = f"{{ pace: 'run', is_muted: {str(is_muted).lower()} }}"
-    browser.open("/?route=42", f"localStorage.settings = JSON.stringify({saved})\n" + STUDIO)
+    setup = f"localStorage.settings = JSON.stringify({saved})\nwindow.tapeSeconds = 9\n"
+    browser.open("/?route=42", setup + STUDIO + SPEECH)
 
 
 def record(*presses):
@@ -92,7 +78,4 @@ class Muting(unittest.TestCase):
 
 
 if __name__ == "__main__":
-    # If Chromium hangs, ending it fails the tests that are left.
-    signal.signal(signal.SIGALRM, lambda *_: browser.process.kill())
-    signal.alarm(300)
-    unittest.main()
+    run_tests()

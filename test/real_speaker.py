@@ -1,17 +1,12 @@
 #!/usr/bin/env python3
 """Checks the sound that comes out of the built page. A page test only sees the notes that go in."""
-import os
-import pathlib
-import signal
 import sys
 import time
 import unittest
 
 sys.dont_write_bytecode = True
-from chromium import Chromium
+from harness import SPEECH, STUDIO, browser, run_tests
 from recording import ECHO_MS, Recording, clip, loudness, pitch_of, strength
-
-STUDIO = pathlib.Path(__file__).with_name("studio.js").read_text()
 
 # Leaves the page its real AudioContext, and lets a test get at that.
 LIVE = """
@@ -27,12 +22,6 @@ FIRST_PHRASE = [(0, "left", 56), (1, "left", 58), (2, "right", 68), (4, "right",
 
 # From Space to the cue's first note.
 HANDOVER_MS = 120
-
-
-def setUpModule():
-    global browser
-    browser = Chromium(os.environ["SITE"])
-    unittest.addModuleCleanup(browser.close)
 
 
 def open_game(setup=STUDIO):
@@ -119,10 +108,7 @@ class Sound(unittest.TestCase):
             self.expect_cue_and_first_phrase(sound, pressed=6400)
 
     def test_the_guide_speaks_and_cuts_its_last_words_short(self):
-        open_game(STUDIO + """
-            window.speech = []
-            speechSynthesis.cancel = () => speech.push("(cut)")
-            speechSynthesis.speak = utterance => speech.push(utterance.text)""")
+        open_game(STUDIO + SPEECH)
         browser.press(" ")
         self.assertEqual(browser.run("speech"), [
             "(cut)", "Haraka. Quick. Low is left, high is right.",
@@ -256,7 +242,4 @@ class Cuts(unittest.TestCase):
 
 
 if __name__ == "__main__":
-    # If Chromium hangs, ending it fails the tests that are left.
-    signal.signal(signal.SIGALRM, lambda *_: browser.process.kill())
-    signal.alarm(300)
-    unittest.main()
+    run_tests()

@@ -1,12 +1,10 @@
 #!/usr/bin/env python3
 """Checks the built page with storage that's really full, or blocked, which a page test can't be."""
-import os
-import signal
 import sys
 import unittest
 
 sys.dont_write_bytecode = True
-from chromium import Chromium
+from harness import browser, run_tests
 
 WARNING = "This device won't keep your settings or scores."
 
@@ -21,12 +19,6 @@ BLOCKED = """
     Object.defineProperty(window, "localStorage", {
         get() { throw new DOMException("Access is denied.", "SecurityError") }
     })"""
-
-
-def setUpModule():
-    global browser
-    browser = Chromium(os.environ["SITE"])
-    unittest.addModuleCleanup(browser.close)
 
 
 class Storage(unittest.TestCase):
@@ -48,7 +40,4 @@ class Storage(unittest.TestCase):
 
 
 if __name__ == "__main__":
-    # If Chromium hangs, ending it fails the tests that are left.
-    signal.signal(signal.SIGALRM, lambda *_: browser.process.kill())
-    signal.alarm(300)
-    unittest.main()
+    run_tests()
