@@ -1,12 +1,29 @@
 import test_tabs { css, role }
 import ./ears {
-  FakeSpeaker, cart_strikes, last_played, last_said, listen_until, music_time, sent_so_far,
-  stall_a_frame, wait_until,
+  FakeSpeaker, cart_strikes, last_music, last_played, last_said, last_signal, listen_until,
+  music_time, sent_so_far, stall_a_frame, wait_until,
 }
-import ./expected { pole_pole_two_bars_ms }
-import ./player { echo, open_at_haraka, open_game, press_all, saved_delay, steps_due, take_steps }
+import ./expected { haraka_beat_ms, pole_pole_two_bars_ms, three_cups }
+import ./player {
+  echo, is_told, open_at_haraka, open_game, press_all, saved_delay, steps_due, take_steps,
+}
 
 with test_tabs, Speaker = FakeSpeaker()
+
+test "README.md's first phrase goes as it says" {
+  tab = open_game("/?route=42")
+  tab.press("p")
+  expect is_told(tab, "Haraka. Quick. Low is left, high is right.")
+  tab.press("space")
+  whistle = last_music().last_where(it => it.voice == :whistle) else panic("there's no whistle")
+  for eighth, key in "f f j . j . . . j . . j f . . .".split(' ').list() {
+    wait_until(whistle.at + haraka_beat_ms + eighth * haraka_beat_ms / 2)
+    if key != "." { tab.press(key) }
+  }
+
+  expect is_told(tab, "Gaining.") and last_signal() == three_cups
+  expect tab.texts(css("#score")) == ["140"]
+}
 
 test "the figures and the columns follow the chase" {
   tab = open_game()
