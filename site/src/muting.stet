@@ -37,6 +37,7 @@ fn follow_setting() {
 // Nobody can be judged by what they can't hear, so this does what a cut in the sound would.
 // Anything else goes on in silence.
 fn interrupt() {
+  // These don't read the table of activities, so that a slip in it breaks them.
   claim if old (screen.stage == :running and not chasing.chase.is_over()) { chasing.pause called }
   claim if old (screen.stage == :trying) { rehearsing.stop called }
   claim if old (screen.stage is :delay(_) and measuring.check is not none) {
